@@ -8,7 +8,7 @@ pub type Level = Int where 0 <= it <= 32
 // A bucket's number, which is also the number of the server that keeps it.
 pub type Address = Int where 0 <= it < 1 << 32
 
-fn low_bits(hash: Hash, level: Level) -> Address {
+pub fn low_bits(hash: Hash, level: Level) -> Address {
   claim result == hash % (1 << level)
 
   hash & ((1 << level) - 1)
