@@ -1,0 +1,113 @@
+// The node that decides when the archive grows or shrinks. Clients never talk to it, and it never
+// sees a key. All of its state is saved, so a restart loses only the messages that it misses.
+import ./gauge { Tally }
+import ./layout { Address, Layout, one_bucket }
+import ./message { Change, Message, ToCoordinator }
+
+pub type Coordinator {
+  // The layout as it will be once `open_change` is done.
+  pub readonly layout: Layout = one_bucket,
+  pub readonly open_change: Change? = none,
+  // How many buckets the reports so far call for.
+  wanted: Int = 1,
+  // The highest totals that each server has reported.
+  pub readonly heard: Map<Address, Tally> = Map(),
+  pub readonly splits: Size = 0,
+  pub readonly rejoins: Size = 0,
+}
+  claim @wanted >= 1 and @layout.bucket_count() == 1 + @splits - @rejoins
+
+  // Every split, whether it's made or still owed, has an overflow of its own.
+  claim @splits + max(@wanted - @layout.bucket_count(), 0)
+    <= @heard.values().sum(tally => tally.overflows)
+
+  // It's only idle when nothing is owed.
+  claim @open_change is not none or @wanted == @layout.bucket_count()
+
+pub fn Coordinator.new() -> Coordinator { Coordinator {} }
+
+pub fn Coordinator.receive(edit self, message: ToCoordinator) -> List<Message> {
+  // A report that's no newer than one that it has heard changes nothing.
+  claim if message is :report(address, tally) and is_old_news(tally, (old @heard).get(address)) {
+    @wanted == old @wanted and @layout == old @layout and @open_change == old @open_change
+  }
+
+  // It remembers the highest totals that each server has reported, and no more.
+  claim every server: Address {
+    if message is :report(address, tally) and address == server {
+      @heard.get(server) == highest(tally, (old @heard).get(server) else Tally {})
+    } else {
+      @heard.get(server) == (old @heard).get(server)
+    }
+  }
+
+  // The layout moves by one step of the rotation at a time, and only once the last step is done.
+  claim @layout == old @layout
+    or (@open_change is some(change)
+      and is_step(change, old @layout, @layout)
+      and (old @open_change is none or (message is :done(done) and old @open_change == done)))
+
+  // The only order that it sends is for that step.
+  claim every sent in result {
+    if sent is :to_server(address, :order(change)) {
+      @layout != old @layout and @open_change == change and address == change.giver()
+    }
+  }
+
+  var sent = List<Message>()
+  match message {
+    :report(address, tally) => {
+      edit heard = @heard.get_or_insert(address, Tally {})
+      overflows = max(tally.overflows - heard.overflows, 0)
+      underflows = max(tally.underflows - heard.underflows, 0)
+      heard.overflows += overflows
+      heard.underflows += underflows
+      @wanted = max(@wanted + overflows - underflows, 1)  // Bucket 0 has nothing to rejoin.
+      sent.push(:to_server(address, :noted(tally)))
+    }
+    :done(change) => if @open_change == change { @open_change = none }
+  }
+
+  if @open_change is none and @wanted != @layout.bucket_count() {
+    number = @splits + @rejoins + 1
+    if @wanted > @layout.bucket_count() {
+      @open_change = Change { number, kind: :split, smaller: @layout }
+      @layout = @layout.grown()
+      @splits += 1
+    } else {
+      @layout = @layout.shrunk()
+      @open_change = Change { number, kind: :rejoin, smaller: @layout }
+      @rejoins += 1
+    }
+
+    if @unanswered() is some(order) { sent.push(order) }
+  }
+
+  sent
+}
+
+// The message to send again if no answer comes.
+pub fn Coordinator.unanswered(self) -> Message? {
+  change = try @open_change
+  :to_server(change.giver(), :order(change))
+}
+
+spec fn is_old_news(tally: Tally, heard: Tally?) -> Bool {
+  heard is some(most) and tally.overflows <= most.overflows and tally.underflows <= most.underflows
+}
+
+spec fn highest(a: Tally, b: Tally) -> Tally {
+  Tally { overflows: max(a.overflows, b.overflows), underflows: max(a.underflows, b.underflows) }
+}
+
+// Only the next bucket in the rotation splits, and only the newest bucket rejoins.
+spec fn is_step(change: Change, before: Layout, after: Layout) -> Bool {
+  match change.kind {
+    :split => change.smaller == before
+      and after.bucket_count() == before.bucket_count() + 1
+      and change.giver() == before.next
+    :rejoin => change.smaller == after
+      and after.bucket_count() == before.bucket_count() - 1
+      and change.giver() == before.bucket_count() - 1
+  }
+}

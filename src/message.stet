@@ -1,0 +1,59 @@
+// All that nodes say to each other. Any message may be lost, repeated or overtaken.
+//
+// A split or a rejoin takes four messages: the coordinator's order to the giver, the giver's parcel
+// of records to the taker, the taker's `received`, and the giver's `done`. The coordinator repeats
+// its order until it hears `done`, and that makes up for the loss of any of the four.
+import ./bucket { Bucket, Receipt, Request }
+import ./gauge { Tally }
+import ./layout { Address, Layout, one_bucket }
+
+pub type Node = coordinator | server(Address) | client(Text)
+
+pub type Message =
+  | to_coordinator(ToCoordinator)
+  | to_server(Address, ToServer)
+  | to_client(Text, Reply)
+
+pub type ToCoordinator = report(Address, Tally) | done(Change)
+
+pub type ToServer =
+  | request(Request, Route)
+  | noted(Tally)
+  | order(Change)
+  | parcel(Change, Bucket)
+  | received(Change)
+
+// The servers that a request has been to, and the most that they knew of the layout.
+pub data Route { path: List<Address> = [], known: Layout = one_bucket }
+
+// It only has a correction if the request was misdirected.
+pub data Reply { receipt: Receipt, path: List<Address>, correction: Layout? }
+
+pub type ChangeKind = split | rejoin
+
+// A step between the layouts `smaller` and `smaller.grown()`. Changes are numbered from 1.
+pub data Change { number: Int, kind: ChangeKind, smaller: Layout }
+
+// The server that records leave.
+pub fn Change.giver(self) -> Address {
+  match @kind {
+    :split => @smaller.next
+    :rejoin => @smaller.bucket_count()
+  }
+}
+
+// The server that they go to.
+pub fn Change.taker(self) -> Address {
+  match @kind {
+    :split => @smaller.bucket_count()
+    :rejoin => @smaller.next
+  }
+}
+
+pub fn Message.recipient(self) -> Node {
+  match self {
+    :to_coordinator(_) => :coordinator
+    :to_server(address, _) => :server(address)
+    :to_client(name, _) => :client(name)
+  }
+}
