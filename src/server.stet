@@ -1,0 +1,151 @@
+// The rules that each record server follows. It knows only its own bucket's place.
+import ./bucket { Bucket, Request }
+import ./gauge { Capacity, Gauge, Tally }
+import ./layout { Address, Place }
+import ./message { Change, Message, Reply, Route, ToServer }
+import ./routing
+
+pub type Server {
+  pub readonly address: Address,
+  // A spare has none.
+  pub readonly bucket: Bucket?,
+  // Records that it has given up. It keeps them, but doesn't serve them, until the taker has them.
+  pub readonly parcel: Bucket? = none,
+  // The number of the latest change that it has had a part in.
+  pub readonly last_change: Int = 0,
+  pub readonly gauge: Gauge,
+  memory: Memory = Memory {},
+}
+
+// What a restart loses. The rest of a Server is saved before each step's messages are sent.
+type Memory {
+  // Requests that wait for the parcel to arrive, since forwarding them would send them in circles.
+  held: List<(Request, Route)> = [],
+  // The totals that the coordinator is known to have heard.
+  noted: Tally = Tally {},
+}
+
+// Server 0 starts with the only bucket, and the others start as spares.
+pub fn Server.new(address: Address, capacity: Capacity) -> Server {
+  bucket: Bucket? = if address == 0 { Bucket.first() } else { none }
+  Server { address, bucket, gauge: Gauge(capacity) }
+}
+
+pub fn Server.restart(edit self) { @memory = Memory {} }
+
+pub fn Server.receive(edit self, message: ToServer) -> List<Message> {
+  // An order or a parcel that comes again, however late, moves no records.
+  claim if message is :order(change) | :parcel(change, _) and change.number <= old @last_change {
+    identical(self, old self)
+  }
+
+  claim if message is :order(change) | :parcel(change, _) { @last_change >= change.number }
+  claim @last_change >= old @last_change
+
+  // Records that were given up are only dropped when this change's taker says that it has them.
+  claim if old @parcel is not none and not identical(@parcel, old @parcel) {
+    message is :received(change) and change.number == old @last_change
+  }
+
+  tally = @gauge.tally
+  var sent = match message {
+    :request(request, route) => @serve_or_forward(request, route)
+    :noted(noted) => @remember_noted(noted)
+    :order(change) => @give(change)
+    :parcel(change, parcel) => @accept(change, parcel)
+    :received(change) => @finish(change)
+  }
+
+  if @gauge.tally != tally { sent.push(@report()) }
+  sent
+}
+
+// The message to send again if no answer comes.
+pub fn Server.unanswered(self) -> Message? {
+  if @memory.noted == @gauge.tally { none } else { @report() }
+}
+
+fn Server.report(self) -> Message { :to_coordinator(:report(@address, @gauge.tally)) }
+
+fn Server.remember_noted(edit self, noted: Tally) -> List<Message> {
+  if noted == @gauge.tally { @memory.noted = noted }
+  []
+}
+
+fn Server.serve_or_forward(edit self, request: Request, route: Route) -> List<Message> {
+  place: Place? = @bucket?.place
+  path = route.path + [@address]
+  known = if place is some(here) { routing.corrected(route.known, here) } else { route.known }
+
+  if edit @bucket is some(bucket) and bucket.place.owns(request.key.hash) {
+    before = bucket.records.size
+    receipt = bucket.serve(request)
+    if receipt.serial > request.serial { return [] }  // The client has moved on.
+
+    after = bucket.records.size
+    if after > before { @gauge.note_insert(after) }
+    if after < before { @gauge.note_delete(after) }
+
+    reply = Reply { receipt, path, correction: if path.size > 1 { known } else { none } }
+    return [:to_client(request.client, reply)]
+  }
+
+  if @parcel is not none {
+    @memory.held.push((request, route))
+    return []
+  }
+
+  [:to_server(routing.next_stop(place, request.key.hash), :request(request, Route { path, known }))]
+}
+
+fn Server.give(edit self, change: Change) -> List<Message> {
+  if change.number < @last_change { return [] }
+  if change.number > @last_change {
+    if @parcel is not none { panic("a change began before the last one was done") }
+    var bucket = @bucket.take() else panic("a spare was ordered to give up records")
+    @last_change = change.number
+    match change.kind {
+      :split => {
+        @parcel = bucket.split(change.smaller)
+        @gauge.note_split(bucket.records.size)
+        @bucket = bucket
+      }
+      :rejoin => @parcel = bucket
+    }
+  }
+
+  parcel = @parcel else return [:to_coordinator(:done(change))]
+  [:to_server(change.taker(), :parcel(change, parcel))]
+}
+
+fn Server.accept(edit self, change: Change, parcel: Bucket) -> List<Message> {
+  if change.number > @last_change {
+    @last_change = change.number
+    match change.kind {
+      :split => {
+        if @bucket is not none { panic("a new bucket was sent to a server that has one") }
+        @bucket = parcel
+        @gauge.note_split(parcel.records.size)
+      }
+      :rejoin => {
+        edit bucket = @bucket else panic("a bucket was sent to rejoin a spare")
+        bucket.rejoin(parcel, change.smaller)
+        @gauge.note_rejoin(bucket.records.size)
+      }
+    }
+  }
+
+  [:to_server(change.giver(), :received(change))]
+}
+
+fn Server.finish(edit self, change: Change) -> List<Message> {
+  if change.number != @last_change { return [] }
+  @parcel = none
+
+  var sent: List<Message> = [:to_coordinator(:done(change))]
+  for (request, route) in replace(edit @memory.held, []) {
+    sent.append(@serve_or_forward(request, route))
+  }
+
+  sent
+}
