@@ -1,0 +1,209 @@
+// Runs whole clusters against an adversary, which keeps every message that was ever sent and may
+// deliver any of them at any time. Each step is checked against a plain Map of the records, by
+// arithmetic of the test's own.
+import random
+import ./bucket { Bucket, Request }
+
+// The textbook's address, among a number of buckets.
+fn home(hash: Int, buckets: Int) -> Int {
+  var span = 1
+  while span < buckets { span *= 2 }
+  if hash % span < buckets { hash % span } else { hash % (span / 2) }
+}
+
+type Trial {
+  cluster: Cluster,
+  rng: random.Rng,
+  in_flight: List<Message> = [],
+  ever_sent: List<Message> = [],
+  // The model: the records, and what each request found when it took effect.
+  records: Map<Text, Text> = Map(),
+  found: Map<(Text, Int), Text?> = Map(),
+  values_written: Int = 0,
+}
+
+fn Trial.new(capacity: Capacity, seed: Int) -> Trial {
+  Trial { cluster: Cluster(capacity), rng: random.new(seed) }
+}
+
+fn Trial.send(edit self, message: Message) {
+  @in_flight.push(message)
+  @ever_sent.push(message)
+}
+
+fn Trial.nodes(self) -> List<Node> {
+  var nodes: List<Node> = [:coordinator]
+  for server in @cluster.servers { nodes.push(:server(server.address)) }
+  for name, _ in @cluster.clients { nodes.push(:client(name)) }
+  nodes
+}
+
+// The servers' buckets, and any parcel that its taker doesn't have yet.
+fn Trial.buckets(self) -> List<Bucket> {
+  var buckets = @cluster.servers.filter_map(server => server.bucket)
+  if @cluster.coordinator.open_change is some(change)
+      and @cluster.servers[change.giver()].parcel is some(parcel)
+      and @cluster.servers.get(change.taker())?.last_change != change.number {
+    buckets.push(parcel)
+  }
+
+  buckets
+}
+
+// The model carries out a request the first time that a server replies to it, and never again.
+fn Trial.take_effect(edit self, request: Request) {
+  if @found.has((request.client, request.serial)) { return }
+  expect @cluster.clients[request.client].open_request == request
+  @found[(request.client, request.serial)] = @records.get(request.key.name)
+  match request.action {
+    :get => {}
+    :put(value) => @records[request.key.name] = value
+    :delete => @records.swap_remove(request.key.name)
+  }
+}
+
+fn Trial.deliver(edit self, message: Message) -> Answer? {
+  buckets_before = @buckets().size
+  reaction = @cluster.deliver(message)
+  for sent in reaction.sent {
+    @send(sent)
+    if sent is :to_client(name, reply) and not @found.has((name, reply.receipt.serial)) {
+      @take_effect(@cluster.clients[name].open_request else panic("nobody asked for this reply"))
+    }
+  }
+
+  if reaction.answer is some(answer) {
+    expect answer.reply.receipt.found == @found[(answer.request.client, answer.request.serial)]
+  }
+
+  // Only the next bucket in the rotation splits.
+  buckets = @buckets()
+  if buckets.size > buckets_before {
+    expect buckets.size == buckets_before + 1
+    expect message.recipient() == :server(home(buckets_before, buckets_before))
+  }
+
+  // Every record is in one place, which is its home.
+  expect buckets.sum(bucket => bucket.records.size) == @records.size
+  expect buckets.map(bucket => Int(bucket.place.address)).sorted()
+    == List.filled_by(buckets.size, address => address)
+  for bucket in buckets {
+    for key, value in bucket.records {
+      expect @records.get(key.name) == value
+      expect home(key.hash, buckets.size) == bucket.place.address
+    }
+  }
+
+  expect @cluster.coordinator.splits <= @cluster.servers.sum(server => server.gauge.tally.overflows)
+  reaction.answer
+}
+
+fn Trial.begin_any_request(edit self, is_growing: Bool) {
+  name = "client{@rng.below(3)}"
+  if @cluster.unanswered(:client(name)) is not none { return }
+
+  @values_written += 1
+  action: Action = match @rng.below(8) {
+    0 => :get
+    1 => if is_growing { :delete } else { :put("{@values_written}") }
+    else => if is_growing { :put("{@values_written}") } else { :delete }
+  }
+
+  @send(@cluster.begin(name, Key("{@rng.below(20)}"), action))
+}
+
+fn Trial.take_any_step(edit self, is_growing: Bool) {
+  nodes = @nodes()
+  node = nodes[@rng.below(nodes.size)]
+  match @rng.below(20) {
+    0 => @cluster.restart(node)
+    1 => if not @in_flight.is_empty() { _ = @in_flight.swap_remove(@rng.below(@in_flight.size)) }
+    2 => if @rng.choice(@ever_sent) is some(message) { _ = @deliver(message) }
+    3 => if @rng.choice(@ever_sent.last_items(20)) is some(message) { _ = @deliver(message) }
+    4..=6 => if @cluster.unanswered(node) is some(message) { @send(message) }
+    7..=9 => @begin_any_request(is_growing)
+    else => if not @in_flight.is_empty() {
+      _ = @deliver(@in_flight.swap_remove(@rng.below(@in_flight.size)))
+    }
+  }
+}
+
+// With no more faults, one retry from each node finishes all work. Returns the last answer.
+fn Trial.settle(edit self) -> Answer? {
+  for node in @nodes() {
+    if @cluster.unanswered(node) is some(message) { @send(message) }
+  }
+
+  var last: Answer? = none, deliveries = 0
+  while not @in_flight.is_empty() {
+    deliveries += 1
+    expect deliveries < 10_000
+    if @deliver(@in_flight.swap_remove(@rng.below(@in_flight.size))) is some(answer) {
+      last = answer
+    }
+  }
+
+  expect @nodes().all(node => @cluster.unanswered(node) is none)
+  expect @buckets().size == @cluster.coordinator.layout.bucket_count()
+  last
+}
+
+fn Trial.ask(edit self, client: Str, name: Str, action: Action) -> Answer {
+  // `settle` sends it, as it does any request that's unanswered.
+  _ = @cluster.begin(client, Key(name), action)
+  @settle() else panic("the request wasn't answered")
+}
+
+// Reads a record twice. The first read may be misdirected, but the second may not.
+fn Trial.expect_reachable(edit self, client: Str, name: Str) {
+  buckets = @buckets().size
+  first = @ask(client, name, :get)
+  expect first.reply.receipt.found == @records.get(name)
+  expect first.reply.path.size <= if first.believed.bucket_count() <= buckets { 3 } else { 4 }
+  expect (first.reply.correction is none) == (first.reply.path.size == 1)
+  expect @ask(client, name, :get).reply.path == [home(Key(name).hash, buckets)]
+}
+
+type SmallCapacity = Int where 1 <= it <= 4
+
+test "the rules hold whatever is lost, repeated, reordered or restarted" (
+  seed: Int,
+  capacity: SmallCapacity,
+) {
+  set_time_limit(120s)
+  var trial = Trial(capacity, seed)
+  for is_growing in [true, false, true, false] {
+    for _ in 0..500 { trial.take_any_step(is_growing) }
+  }
+
+  _ = trial.settle()
+  for number in 0..20 {
+    trial.expect_reachable("client{number % 3}", "{number}")
+    trial.expect_reachable("newcomer{number}", "{number}")
+  }
+}
+
+test "delivering every message again, in any order, changes nothing" (seed: Int) {
+  var trial = Trial(2, seed)
+  for number in 0..12 { _ = trial.ask("ann", "{number}", :put("x")) }
+  for number in 0..8 { _ = trial.ask("bob", "{number}", :delete) }
+  before = trial.cluster.coordinator
+  expect before.splits > 0 and before.rejoins > 0
+
+  trial.in_flight = trial.ever_sent
+  _ = trial.settle()
+  expect trial.cluster.coordinator == before
+  expect trial.records.keys().sorted() == ["10", "11", "8", "9"]
+}
+
+test "a client that believes in buckets that have rejoined is sent on by way of bucket 0" {
+  var trial = Trial(1, 0)
+  for number in 0..8 { _ = trial.ask("ann", "{number}", :put("x")) }
+  expect trial.ask("bob", "7", :get).reply.path == [0, 3, 7]
+  for number in 0..4 { _ = trial.ask("ann", "{number}", :delete) }
+
+  answer = trial.ask("bob", "7", :get)
+  expect answer.reply.receipt.found == "x"
+  expect answer.reply.path.first_items(2) == [7, 0]
+  expect trial.cluster.clients["bob"].believed.bucket_count() <= trial.buckets().size
+}
