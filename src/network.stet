@@ -1,0 +1,75 @@
+// A simulated network and clock. One seed decides every delay and every fault.
+import random
+import ./message { Message, Node }
+
+pub type Percent = Int where 0 <= it <= 100, "must be from 0 to 100"
+
+// The chance of each fault, for each message.
+pub data Faults { lose: Percent = 0, repeat: Percent = 0, crash: Percent = 0 }
+
+// In ticks. A repeat may come long after its request was answered and its bucket split.
+const longest_delay = 5
+const longest_repeat_delay = 500
+
+pub type Event = arrival(Node, Message) | alarm(Node)
+
+// When a message makes its recipient crash.
+pub type Crash = before_reading | before_sending
+
+// `order` keeps the events of one tick in the order that they were scheduled.
+type Scheduled { tick: Int, order: Int, event: Event }
+
+fn is_earlier(a: Scheduled, b: Scheduled) -> Bool { (a.tick, a.order) < (b.tick, b.order) }
+
+pub type Network {
+  faults: Faults,
+  rng: random.Rng,
+  queue: Heap<Scheduled> = Heap(),
+  scheduled: Int = 0,
+  pub readonly now: Int = 0,
+  pub readonly sent: Int = 0,
+  pub readonly lost: Int = 0,
+  pub readonly repeated: Int = 0,
+}
+
+pub fn Network.new(faults: Faults, seed: Int) -> Network {
+  Network { faults, rng: random.new(seed) }
+}
+
+// Returns false if the message was lost. Its repeat may arrive even so.
+pub fn Network.send(edit self, from: Node, take message: Message) -> Bool {
+  @sent += 1
+  if @happens(@faults.repeat) {
+    @repeated += 1
+    @schedule(@now + 1 + @rng.below(longest_repeat_delay), :arrival(from, message))
+  }
+
+  if @happens(@faults.lose) {
+    @lost += 1
+    return false
+  }
+
+  @schedule(@now + 1 + @rng.below(longest_delay), :arrival(from, message))
+  true
+}
+
+pub fn Network.set_alarm(edit self, node: Node, tick: Int) { @schedule(tick, :alarm(node)) }
+
+// Moves the clock to the next event, and returns it.
+pub fn Network.next(edit self) -> Event? {
+  Scheduled { tick, event, .. } = try @queue.pop(is_earlier)
+  @now = tick
+  event
+}
+
+pub fn Network.draw_crash(edit self) -> Crash? {
+  if not @happens(@faults.crash) { return none }
+  if @happens(50) { :before_reading } else { :before_sending }
+}
+
+fn Network.happens(edit self, chance: Percent) -> Bool { @rng.below(100) < chance }
+
+fn Network.schedule(edit self, tick: Int, take event: Event) {
+  @scheduled += 1
+  @queue.push(Scheduled { tick, order: @scheduled, event }, is_earlier)
+}
