@@ -1,0 +1,85 @@
+// Reads the lines of a script. README.md describes them.
+import ./bucket { Action }
+import ./layout { Address }
+import ./message { Node }
+
+// The commands on one line start at the same time.
+pub type Line = show | commands(List<Command>)
+
+pub type Command = ask(client: Text, Batch) | restart(Node)
+
+// The same action on each of some keys in turn.
+pub data Batch { keys: Keys, action: Action }
+
+pub type Keys = one(Text) | numbered(prefix: Text, Span, suffix: Text)
+
+pub data Span { first: Int, last: Int } where 0 <= first <= last
+
+pub table Mistake | message: Str {
+  not_utf8        | "this isn't UTF-8"
+  unknown_command | "expected put, get, delete, restart or show"
+  bad_put         | "expected put CLIENT KEY VALUE"
+  bad_get         | "expected get CLIENT KEY"
+  bad_delete      | "expected delete CLIENT KEY"
+  bad_restart     | "expected restart server NUMBER, restart client NAME or restart coordinator"
+  bad_show        | "show has to be alone on its line"
+  bad_range       | "a key may have one range, from low to high, as in page\{1..20}"
+}
+
+// Returns none for a blank line or a comment.
+pub fn parse_line(bytes: [u8]) -> Line? {
+  text = (bytes.utf8() else fail Mistake.not_utf8).trim()
+  if text.is_empty() or text.starts_with("#") { return none }
+  if text == "show" { return :show }
+  :commands(text.split(';').map(command => parse_command(command.words().list())))
+}
+
+fn parse_command(words: [Str]) -> Command {
+  match words {
+    ["put", client, key, _, ..] => ask(client, key, :put(words[3..].join(" ")))
+    ["put", ..] => fail Mistake.bad_put
+    ["get", client, key] => ask(client, key, :get)
+    ["get", ..] => fail Mistake.bad_get
+    ["delete", client, key] => ask(client, key, :delete)
+    ["delete", ..] => fail Mistake.bad_delete
+    ["restart", ..] => :restart(parse_node(words[1..]) else fail Mistake.bad_restart)
+    ["show", ..] => fail Mistake.bad_show
+    else => fail Mistake.unknown_command
+  }
+}
+
+fn ask(client: Str, key: Str, action: Action) -> Command {
+  :ask(client, Batch { keys: parse_keys(key) else fail Mistake.bad_range, action })
+}
+
+fn parse_node(words: [Str]) -> Node? {
+  match words {
+    ["coordinator"] => :coordinator
+    ["client", name] => :client(name)
+    ["server", number] => :server(try Address.of(try number.parse_digits(10)))
+    else => none
+  }
+}
+
+fn parse_keys(word: Str) -> Keys? {
+  if word.count("\{") != word.count("}") or word.count("}") > 1 { return none }
+  (prefix, some(rest)) = word.cut('{') else return :one(word)
+  (range, suffix) = rest.cut('}')
+  (low, high) = range.cut_text("..")
+  first = try Int.of(try low.parse_digits(10))
+  last = try Int.of(try (try high).parse_digits(10))
+  if first > last { return none }
+  :numbered(prefix, Span { first, last }, try suffix)
+}
+
+// Returns the first key's name, and the keys after it if there are any.
+pub fn Keys.split_first(self) -> (Text, Keys?) {
+  match self {
+    :one(name) => (name, none)
+    :numbered(prefix, span, suffix) => {
+      name = "{prefix}{span.first}{suffix}"
+      if span.first == span.last { return (name, none) }
+      (name, :numbered(prefix, Span { ..span, first: span.first + 1 }, suffix))
+    }
+  }
+}

@@ -1,0 +1,54 @@
+fn names_in(word: Str) -> List<Text> {
+  var keys = parse_keys(word), names = List<Text>()
+  while keys is some(left) {
+    (name, rest) = left.split_first()
+    names.push(name)
+    keys = rest
+  }
+
+  names
+}
+
+test "a line may have several commands" {
+  put = Batch { keys: :one("motto"), action: :put("we are #1") }
+  expect parse_line(" put ann motto we  are #1 ;restart server 3; restart client bob")
+    == :commands([:ask("ann", put), :restart(:server(3)), :restart(:client("bob"))])
+  expect parse_line("show ") == :show
+  expect parse_line(each("", " \t", "# get; put")) is none
+}
+
+test "a range stands for each of its numbers" {
+  expect names_in("page\{9..11}.txt") == ["page9.txt", "page10.txt", "page11.txt"]
+  expect names_in("\{9223372036854775807..9223372036854775807}") == ["9223372036854775807"]
+  expect names_in("1..3") == ["1..3"]
+}
+
+test "each mistake is named" {
+  expect parse_line([0xff]) fails :not_utf8
+  expect parse_line(each("fetch ann a", "get ann a;")) fails :unknown_command
+  expect parse_line("put ann a") fails :bad_put
+  expect parse_line("get ann a b") fails :bad_get
+  expect parse_line("delete a") fails :bad_delete
+  expect parse_line(each("show 1", "get ann a; show")) fails :bad_show
+
+  node = each("", "ann", "server -1", "server 4294967296")
+  expect parse_line("restart {node}") fails :bad_restart
+}
+
+test "a malformed range is refused" {
+  key = each(
+    `{2..1}`,
+    `{1}`,
+    `{1..2`,
+    `}1..2{`,
+    `}{1..2`,
+    `{-1..2}`,
+    `{1..2}{1..2}`,
+    `{0..9223372036854775808}`,
+  )
+  expect parse_line("get ann {key}") fails :bad_range
+}
+
+test "no key makes the parser panic" (key: Text) {
+  _ = parse_line("get ann {key}") catch _ { none }
+}
