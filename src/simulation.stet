@@ -1,0 +1,164 @@
+// Runs a cluster on the simulated network: it carries the messages, keeps each node's retry timer,
+// and takes nodes down and brings them back.
+import ./client { Answer }
+import ./cluster { Cluster }
+import ./gauge { Capacity, Tally }
+import ./key { Key }
+import ./layout { Address }
+import ./message { Change, Message, Node }
+import ./network { Faults, Network }
+import ./script { Batch, Command }
+
+// In ticks. The wait is longer than an answer takes when nothing fails.
+const retry_wait = 50
+const downtime = 30
+pub const patience = 1_000_000
+
+// What an onlooker sees.
+pub type News =
+  | answered(Answer)
+  | overflowed(Address)
+  | underflowed(Address)
+  | handed_over(Change, List<Key>)
+  | went_down(Node)
+  | came_up(Node)
+  | delivered(Node, Message)
+  | lost(Node, Message)
+
+// So much has failed that nothing got done for `patience` ticks.
+pub data Stalled {}
+
+pub type Simulation {
+  pub readonly cluster: Cluster,
+  pub readonly network: Network,
+  pub readonly restarts: Int = 0,
+  // What each client has yet to begin.
+  backlogs: Map<Text, Deque<Batch>> = Map(),
+  down: Set<Node> = Set(),
+  // When each node that's down comes back, and when each that's waiting tries again.
+  alarms: Map<Node, Int> = Map(),
+  last_progress: Int = 0,
+  news: List<News> = [],
+}
+
+pub fn Simulation.new(capacity: Capacity, faults: Faults, seed: Int) -> Simulation {
+  Simulation { cluster: Cluster(capacity), network: Network(faults, seed) }
+}
+
+// Starts the commands together, and runs until every node is up and has its answers. Repeats that
+// are still on their way then arrive during later commands.
+pub fn Simulation.run<E>(edit self, commands: [Command], tell: fn(Int, News) fails E) {
+  for command in commands {
+    match command {
+      :restart(node) => @take_down(node)
+      :ask(client, batch) => {
+        @backlogs.get_or_insert(client, Deque()).push_back(batch)
+        @begin_next_request(client)
+      }
+    }
+  }
+
+  @last_progress = @network.now
+  loop {
+    for news in @news { tell(@network.now, news) }
+    @news.clear()
+    if @alarms.is_empty() { return }
+    if @network.now - @last_progress > patience { fail Stalled {} }
+
+    match @network.next() else panic("an alarm was never scheduled") {
+      :arrival(from, message) => @arrive(from, message)
+      :alarm(node) => if @alarms.get(node) == @network.now { @wake(node) }
+    }
+  }
+}
+
+fn Simulation.begin_next_request(edit self, client: Str) {
+  node = Node.client(client)
+  if @down.has(node) or @cluster.unanswered(node) is not none { return }
+
+  edit backlog = @backlogs.get(client) else return
+  batch = backlog.pop_front() else return
+  (name, rest) = batch.keys.split_first()
+  if rest is some(keys) { backlog.push_front(Batch { keys, action: batch.action }) }
+  @send(node, [@cluster.begin(client, Key(name), batch.action)])
+}
+
+fn Simulation.arrive(edit self, from: Node, message: Message) {
+  node = message.recipient()
+  crash = if @down.has(node) { none } else { @network.draw_crash() }
+  if crash == :before_reading { @take_down(node) }
+  if @down.has(node) {
+    @news.push(:lost(from, message))
+    return
+  }
+
+  @news.push(:delivered(from, message))
+  before = @standing_of(node)
+  reaction = @cluster.deliver(message)
+  @notice_changes(message, before)
+  if reaction.answer is some(answer) {
+    @last_progress = @network.now
+    @news.push(:answered(answer))
+  }
+
+  if crash == :before_sending { @take_down(node) } else { @send(node, reaction.sent) }
+  if node is :client(name) { @begin_next_request(name) }
+}
+
+// Sends what a node has to say, and sets or clears its retry timer.
+fn Simulation.send(edit self, from: Node, messages: [Message]) {
+  if @cluster.unanswered(from) is some(awaited) {
+    if messages.has(awaited) { @set_alarm(from, retry_wait) }
+  } else {
+    @alarms.swap_remove(from)
+  }
+
+  for message in messages {
+    if not @network.send(from, message) { @news.push(:lost(from, message)) }
+  }
+}
+
+fn Simulation.take_down(edit self, node: Node) {
+  if @down.has(node) { return }
+  @down.add(node)
+  @restarts += 1
+  @cluster.restart(node)
+  @set_alarm(node, downtime)
+  @news.push(:went_down(node))
+}
+
+fn Simulation.wake(edit self, node: Node) {
+  @alarms.swap_remove(node)
+  if @down.swap_remove(node) { @news.push(:came_up(node)) }
+  if @cluster.unanswered(node) is some(message) { @send(node, [message]) }
+  if node is :client(name) { @begin_next_request(name) }
+}
+
+fn Simulation.set_alarm(edit self, node: Node, wait: Int) {
+  @alarms[node] = @network.now + wait
+  @network.set_alarm(node, @network.now + wait)
+}
+
+// The parts of a server's state whose changes are news.
+data Standing { tally: Tally = Tally {}, last_change: Int = 0 }
+
+fn Simulation.standing_of(self, node: Node) -> Standing {
+  if node is :server(address) and @cluster.servers.get(address) is some(server) {
+    return Standing { tally: server.gauge.tally, last_change: server.last_change }
+  }
+
+  Standing {}
+}
+
+fn Simulation.notice_changes(edit self, message: Message, before: Standing) {
+  :to_server(address, body) = message else return
+  server = @cluster.servers[address]
+  if body is :order(change) and server.last_change != before.last_change {
+    parcel = server.parcel else panic("a server took an order, but made no parcel")
+    @last_progress = @network.now
+    @news.push(:handed_over(change, parcel.records.keys()))
+  }
+
+  if server.gauge.tally.overflows > before.tally.overflows { @news.push(:overflowed(address)) }
+  if server.gauge.tally.underflows > before.tally.underflows { @news.push(:underflowed(address)) }
+}

@@ -1,0 +1,67 @@
+// Runs one line of a script, and returns the news.
+fn Simulation.play(edit self, line: Str) -> List<News> {
+  some(:commands(commands)) = script.parse_line(line) else panic("that line has no commands")
+  var seen = List<News>()
+  @run(commands, (_, news) => seen.push(news))
+  seen
+}
+
+// What each request on the line found, in the order that they were answered.
+fn Simulation.found_by(edit self, line: Str) -> List<Text> {
+  @play(line).filter_map(news => {
+    :answered(answer) = news else return none
+    answer.reply.receipt.found else "nothing"
+  })
+}
+
+type Chance = Int where 0 <= it <= 30
+
+test "an idle client finds every record, through growth and shrinkage, whatever fails" (
+  seed: Int,
+  lose: Chance,
+  repeat: Chance,
+  crash: Chance,
+) {
+  var simulation = Simulation(2, Faults { lose, repeat, crash }, seed)
+  expect simulation.found_by(`put ann a{1..20} x; put bob b{1..20} y`) == List.filled(40, "nothing")
+  expect simulation.found_by(`get eve a{1..20}`) == List.filled(20, "x")
+
+  // Each overflow has had one split, however often it was reported.
+  overflows = simulation.cluster.servers.sum(server => server.gauge.tally.overflows)
+  expect simulation.cluster.coordinator.splits == overflows
+
+  _ = simulation.play(`delete ann b{1..20}; delete bob a{1..17}`)
+  expect simulation.cluster.coordinator.rejoins > 0
+  expect simulation.found_by(`get eve a{16..20}`) == ["nothing", "nothing", "x", "x", "x"]
+  expect simulation.found_by(`get eve b{1..20}`) == List.filled(20, "nothing")
+}
+
+test "clients that write one key at the same time each replace a different value" (seed: Int) {
+  var simulation = Simulation(1, Faults { lose: 20, repeat: 50, crash: 5 }, seed)
+  found = simulation.found_by("put ann 7 a; put bob 7 b; put cat 7 c; put dan 7 d")
+  last = simulation.found_by("get eve 7")
+  expect (found + last).sorted() == ["a", "b", "c", "d", "nothing"]
+}
+
+test "a request to a server that's down is lost, and is answered when it's sent again" {
+  var simulation = Simulation(4, Faults {}, 1)
+  expect simulation.play("restart server 0; get ann a") is [
+    :went_down(:server(0)),
+    :lost(:client("ann"), _),
+    :came_up(:server(0)),
+    :delivered(:client("ann"), _),
+    :delivered(:server(0), _),
+    :answered(_),
+  ]
+}
+
+test "a client that restarts goes on with its work" {
+  var simulation = Simulation(4, Faults {}, 1)
+  expect simulation.found_by("put ann a x; restart client ann; get ann a") == ["nothing", "x"]
+  expect simulation.found_by("restart client ann; get ann a") == ["x"]
+}
+
+test "it gives up if nothing gets through" {
+  var simulation = Simulation(4, each(Faults { lose: 100 }, Faults { crash: 100 }), 1)
+  expect simulation.play("get ann a") fails Stalled {}
+}
