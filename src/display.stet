@@ -1,0 +1,148 @@
+// Puts what happens, and the state that it leaves, into words.
+import unicode
+import ./bucket { Bucket, Request }
+import ./client { Answer }
+import ./cluster { Cluster }
+import ./gauge { Tally }
+import ./key { Key }
+import ./layout { Layout, Place }
+import ./message { Change, Message, Node }
+import ./simulation { News, Simulation }
+
+pub fn news_line(news: News) -> Text {
+  match news {
+    :answered(answer) => answer_line(answer)
+    :overflowed(address) => "bucket {address} overflows"
+    :underflowed(address) => "bucket {address} underflows"
+    :handed_over(change, keys) => handover_line(change, keys)
+    :went_down(node) => "{node_name(node)} goes down"
+    :came_up(node) => "{node_name(node)} is back"
+    :delivered(from, message) => "    {message_line(from, message)}"
+    :lost(from, message) => "    {message_line(from, message)} (lost)"
+  }
+}
+
+fn answer_line(answer: Answer) -> Text {
+  Answer { request, reply, believed } = answer
+  path = reply.path.map(address => "{address}").join(" -> ")
+  line =
+    "{request.client} {request_words(request)}: path {path}, {found_words(reply.receipt.found)}"
+  correction = reply.correction else return line
+  "{line}, corrected from {numbers(believed)} to {numbers(correction)}"
+}
+
+fn handover_line(change: Change, keys: [Key]) -> Text {
+  moved = if keys.is_empty() {
+    "nothing"
+  } else {
+    keys.sorted_by(key_order).map(key => key.name).join(" ")
+  }
+
+  match change.kind {
+    :split => "bucket {change.giver()} splits, and new bucket {change.taker()} gets {moved}"
+    :rejoin => "bucket {change.giver()} rejoins bucket {change.taker()}, which gets {moved}"
+  }
+}
+
+fn message_line(from: Node, message: Message) -> Text {
+  words = match message {
+    :to_coordinator(:report(_, tally)) => "report {tally_words(tally)}"
+    :to_coordinator(:done(change)) => "done with {change_name(change)}"
+    :to_server(_, :request(request, _)) =>
+      "{request.client}'s request {request.serial}, {request_words(request)}"
+    :to_server(_, :noted(tally)) => "noted {tally_words(tally)}"
+    :to_server(_, :order(change)) => "order {change_name(change)}"
+    :to_server(_, :parcel(change, parcel)) =>
+      "{parcel.records.size.with_noun("record", "records")} for {change_name(change)}"
+    :to_server(_, :received(change)) => "received the records for {change_name(change)}"
+    :to_client(_, reply) => "reply {reply.receipt.serial}, {found_words(reply.receipt.found)}"
+  }
+
+  "{node_name(from)} -> {node_name(message.recipient())}: {words}"
+}
+
+fn node_name(node: Node) -> Text {
+  match node {
+    :coordinator => "coordinator"
+    :server(address) => "server {address}"
+    :client(name) => "client {name}"
+  }
+}
+
+fn request_words(request: Request) -> Text {
+  match request.action {
+    :get => "get {request.key.name}"
+    :put(value) => "put {request.key.name} \"{value}\""
+    :delete => "delete {request.key.name}"
+  }
+}
+
+fn found_words(found: Text?) -> Text {
+  if found is some(value) { "found \"{value}\"" } else { "found nothing" }
+}
+
+fn tally_words(tally: Tally) -> Text {
+  overflows = tally.overflows.with_noun("overflow", "overflows")
+  "{overflows} and {tally.underflows.with_noun("underflow", "underflows")}"
+}
+
+fn change_name(change: Change) -> Text { "change {change.number} ({change.kind.name})" }
+
+fn numbers(layout: Layout) -> Text { "(level {layout.level}, next {layout.next})" }
+
+// Shorter names come first, so that 9 is before 10.
+fn key_order(key: Key) -> (Int, Text) { (key.name.size, key.name) }
+
+// The layout, each bucket's records and what each client believes, while no change is open.
+pub fn state(cluster: Cluster) -> Text {
+  layout = cluster.coordinator.layout
+  var buckets: List<List<Text>> = [["bucket", "hash ends in", "records"]], records = 0
+  for server in cluster.servers {
+    bucket = server.bucket else continue
+    records += bucket.records.size
+    buckets.push(bucket_row(bucket, layout))
+  }
+
+  var clients: List<List<Text>> = [["client", "believes", "which is"]]
+  for name, client in cluster.clients {
+    clients.push([name, numbers(client.believed), staleness(client.believed, layout)])
+  }
+
+  size = "{records.with_noun("record", "records")} in {count_buckets(layout.bucket_count())}"
+  var text = "{size} {numbers(layout)}\n\n" + unicode.format_table(buckets, [:left, :right])
+  if not cluster.clients.is_empty() { text += "\n" + unicode.format_table(clients, []) }
+  text
+}
+
+fn bucket_row(bucket: Bucket, layout: Layout) -> List<Text> {
+  address = bucket.place.address
+  name = if address == layout.next { "{address} (next)" } else { "{address}" }
+  keys = bucket.records.keys().sorted_by(key_order)
+  records = keys.map(key => "{key.name}=\"{bucket.records[key]}\"").join(" ")
+  [name, owned_bits(bucket.place), if keys.is_empty() { "-" } else { records }]
+}
+
+fn owned_bits(place: Place) -> Text {
+  if place.level == 0 { "anything" } else { place.address.to_radix(2, place.level) }
+}
+
+fn staleness(believed: Layout, actual: Layout) -> Text {
+  missing = actual.bucket_count() - believed.bucket_count()
+  if missing == 0 { return "up to date" }
+  "{count_buckets(missing.abs())} too {if missing > 0 { "few" } else { "many" }}"
+}
+
+fn count_buckets(count: Int) -> Text { count.with_noun("bucket", "buckets") }
+
+pub fn totals(simulation: Simulation) -> Text {
+  servers = simulation.cluster.servers
+  coordinator = simulation.cluster.coordinator
+  network = simulation.network
+  overflows = servers.sum(server => server.gauge.tally.overflows)
+  underflows = servers.sum(server => server.gauge.tally.underflows)
+  """
+    overflows {overflows}, splits {coordinator.splits}, underflows {underflows}, rejoins {coordinator.rejoins}
+    messages {network.sent}, lost {network.lost}, repeated {network.repeated}, restarts {simulation.restarts}
+
+    """
+}
