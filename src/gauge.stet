@@ -48,10 +48,12 @@ pub fn Gauge.note_split(edit self, records: Size) {
   @has_underflowed = false
 }
 
-// A bucket that's still nearly empty asks for another rejoin, so an emptied archive folds up.
+// A bucket that's still nearly empty asks for another rejoin, so an emptied archive folds up. One
+// that's crowded overflows, which cancels a rejoin that's still owed, so it doesn't fold too far.
 pub fn Gauge.note_rejoin(edit self, records: Size) {
-  claim @tally.overflows == old @tally.overflows
+  claim @tally.overflows == old @tally.overflows + if records > 2 * @capacity { 1 } else { 0 }
 
   @note_split(records)
   @note_delete(records)
+  if records - @capacity > @capacity { @tally.overflows += 1 }
 }

@@ -40,3 +40,11 @@ test "a thin bucket underflows after a rejoin, but not after a split" {
   gauge.note_rejoin(6)
   expect gauge.tally == Tally { underflows: 1 } and gauge.room == 8
 }
+
+test "a rejoin overflows if it leaves more than two buckets' worth" {
+  var gauge = Gauge(4)
+  gauge.note_rejoin(8)
+  expect gauge.tally == Tally {}
+  gauge.note_rejoin(9)
+  expect gauge.tally == Tally { overflows: 1 }
+}

@@ -65,3 +65,10 @@ test "it gives up if nothing gets through" {
   var simulation = Simulation(4, each(Faults { lose: 100 }, Faults { crash: 100 }), 1)
   expect simulation.play("get ann a") fails Stalled {}
 }
+
+test "deletes that outrun the rejoins don't fold the archive too far" {
+  var simulation = Simulation(1, Faults {}, 1)
+  _ = simulation.play(`put ann k{1..2000} x`)
+  _ = simulation.play(`delete ann k{1..900}; delete bob k{901..1800}`)
+  expect 50 <= simulation.cluster.coordinator.layout.bucket_count() <= 400
+}
