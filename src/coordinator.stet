@@ -47,7 +47,13 @@ pub fn Coordinator.receive(edit self, message: ToCoordinator) -> List<Message> {
       and is_step(change, old @layout, @layout)
       and (old @open_change is none or (message is :done(done) and old @open_change == done)))
 
-  // The only order that it sends is for that step.
+  claim @splits >= old @splits and @rejoins >= old @rejoins
+
+  // A change stays open until its own `done` comes.
+  claim if old @open_change is some(open) and message != :done(open) { @open_change == open }
+  claim @layout != old @layout or @open_change is none or @open_change == old @open_change
+
+  // The only order that it sends is for a step that it has just taken.
   claim every sent in result {
     if sent is :to_server(address, :order(change)) {
       @layout != old @layout and @open_change == change and address == change.giver()
@@ -88,6 +94,12 @@ pub fn Coordinator.receive(edit self, message: ToCoordinator) -> List<Message> {
 
 // The message to send again if no answer comes.
 pub fn Coordinator.unanswered(self) -> Message? {
+  claim if @open_change is some(open) {
+    result is some(:to_server(address, :order(order))) and order == open and address == open.giver()
+  } else {
+    result is none
+  }
+
   change = try @open_change
   :to_server(change.giver(), :order(change))
 }

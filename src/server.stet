@@ -31,7 +31,11 @@ pub fn Server.new(address: Address, capacity: Capacity) -> Server {
   Server { address, bucket, gauge: Gauge(capacity) }
 }
 
-pub fn Server.restart(edit self) { @memory = Memory {} }
+pub fn Server.restart(edit self) {
+  claim identical(self, Server { ..old self, memory: Memory {} })
+
+  @memory = Memory {}
+}
 
 pub fn Server.receive(edit self, message: ToServer) -> List<Message> {
   // An order or a parcel that comes again, however late, moves no records.
