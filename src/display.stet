@@ -138,11 +138,10 @@ pub fn totals(simulation: Simulation) -> Text {
   servers = simulation.cluster.servers
   coordinator = simulation.cluster.coordinator
   network = simulation.network
-  overflows = servers.sum(server => server.gauge.tally.overflows)
-  underflows = servers.sum(server => server.gauge.tally.underflows)
-  """
-    overflows {overflows}, splits {coordinator.splits}, underflows {underflows}, rejoins {coordinator.rejoins}
-    messages {network.sent}, lost {network.lost}, repeated {network.repeated}, restarts {simulation.restarts}
-
-    """
+  "overflows {servers.sum(server => server.gauge.tally.overflows)}, "
+    + "splits {coordinator.splits}, "
+    + "underflows {servers.sum(server => server.gauge.tally.underflows)}, "
+    + "rejoins {coordinator.rejoins}\n"
+    + "messages {network.sent}, lost {network.lost}, repeated {network.repeated}, "
+    + "restarts {simulation.restarts}\n"
 }
