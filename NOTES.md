@@ -16,3 +16,24 @@
 5. No record is lost or kept in two buckets, whatever is lost, repeated or restarted.
 6. A request takes effect once. A late copy never undoes a newer write or revives a deleted record.
 7. A client learns the layout only from corrections to its own misdirected requests.
+
+## Other rules
+- A bucket never refuses a record. `--capacity` only decides when it overflows.
+- A bucket underflows when a delete or a rejoin leaves it a quarter full or less. It doesn't again
+  until it has been more than half full, or has split or rejoined.
+- A rejoin that leaves more than twice the capacity in a bucket is an overflow.
+- Each overflow earns one split, and each underflow one rejoin, of whichever bucket is due. One of
+  each cancel if neither has begun. So the number of buckets only roughly follows the records, and
+  after a burst of deletes they can average about four times their capacity.
+- A server with no bucket is a spare. It forwards every request to bucket 0, and the correction then
+  shrinks the client's layout. A client that believes in too many buckets isn't told until then.
+- A correction has only what the servers on the path knew, so the client may still be behind.
+- While its records are on their way to another server, a server holds requests that it can't serve.
+- A restart loses a client's two numbers, a server's held requests and its memory of which reports
+  were heard, and any message that arrives meanwhile. A client goes on with its open request.
+- A message takes 1 to 5 ticks, and a repeat up to 500. A node is down for 30, and tries again after
+  50. The run gives up after 1,000,000 with no request answered and no split or rejoin begun.
+- In the totals, `lost` leaves out messages that came to a node that was down, and `repeated`
+  includes repeats that were still on their way at the end.
+- Each bucket keeps one receipt for each client, for good, so memory grows with clients × buckets.
+- Hashes have 32 bits. A key that's a number below 2^64 keeps its low 32, and any other gets XXH32.
