@@ -23,8 +23,9 @@
   until it has been more than half full, or has split or rejoined.
 - A rejoin that leaves more than twice the capacity in a bucket is an overflow.
 - Each overflow earns one split, and each underflow one rejoin, of whichever bucket is due. One of
-  each cancel if neither has begun. So the number of buckets only roughly follows the records, and
-  after a burst of deletes they can average about four times their capacity.
+  each cancel if neither has begun, and an underflow is dropped if the rejoins that are owed would
+  leave only one bucket. So the number of buckets only roughly follows the records, and after a
+  burst of deletes they can average about four times their capacity.
 - A server with no bucket is a spare. It forwards every request to bucket 0, and the correction then
   shrinks the client's layout. A client that believes in too many buckets isn't told until then.
 - A correction has only what the servers on the path knew, so the client may still be behind.

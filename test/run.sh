@@ -24,5 +24,12 @@ expect_lines 50000 ' idle get .* found "b"'
 expect_lines 99001 ' idle get .* found nothing'
 expect_lines 1 '^1,000 records in '
 
-# Each overflow had one split, however often it was reported.
-expect_lines "$(grep -cE 'bucket [0-9]+ overflows' out)" 'bucket [0-9]+ splits'
+# While it grew, each overflow had one split, however often it was reported.
+sed '/^> delete/q' out > growth
+count() { grep -cE "bucket [0-9]+ $2" "$1"; }
+[ "$(count growth splits)" = "$(count growth overflows)" ] ||
+  { echo "the splits don't match the overflows"; exit 1; }
+
+# While it shrank, an overflow could cancel a rejoin instead, but it never earned two splits.
+[ "$(count out splits)" -le "$(count out overflows)" ] || { echo "an extra split"; exit 1; }
+expect_lines 1 "^1,000 records in $((1 + $(count out splits) - $(count out rejoins))) buckets "
