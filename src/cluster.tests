@@ -1,29 +1,22 @@
 // Runs whole clusters against an adversary, which keeps every message that was ever sent and may
-// deliver any of them at any time. Each step is checked against a plain Map of the records, by
-// arithmetic of the test's own.
+// deliver any of them at any time. Each step is checked against the plain model.
 import random
 import ./bucket { Bucket, Request }
-
-// The textbook's address, among a number of buckets.
-fn home(hash: Int, buckets: Int) -> Int {
-  var span = 1
-  while span < buckets { span *= 2 }
-  if hash % span < buckets { hash % span } else { hash % (span / 2) }
-}
+import ./model { Model, home }
 
 type Trial {
   cluster: Cluster,
   rng: random.Rng,
   in_flight: List<Message> = [],
   ever_sent: List<Message> = [],
-  // The model: the records, and what each request found when it took effect.
-  records: Map<Text, Text> = Map(),
+  model: Model,
+  // What each request found when it took effect.
   found: Map<(Text, Int), Text?> = Map(),
   values_written: Int = 0,
 }
 
 fn Trial.new(capacity: Capacity, seed: Int) -> Trial {
-  Trial { cluster: Cluster(capacity), rng: random.new(seed) }
+  Trial { cluster: Cluster(capacity), rng: random.new(seed), model: Model(capacity) }
 }
 
 fn Trial.send(edit self, message: Message) {
@@ -54,16 +47,11 @@ fn Trial.buckets(self) -> List<Bucket> {
 fn Trial.take_effect(edit self, request: Request) {
   if @found.has((request.client, request.serial)) { return }
   expect @cluster.clients[request.client].open_request == request
-  @found[(request.client, request.serial)] = @records.get(request.key.name)
-  match request.action {
-    :get => {}
-    :put(value) => @records[request.key.name] = value
-    :delete => @records.swap_remove(request.key.name)
-  }
+  @found[(request.client, request.serial)] = @model.apply(request.key, request.action)
 }
 
 fn Trial.deliver(edit self, message: Message) -> Answer? {
-  buckets_before = @buckets().size
+  buckets_before = @model.buckets()
   reaction = @cluster.deliver(message)
   for sent in reaction.sent {
     @send(sent)
@@ -79,22 +67,29 @@ fn Trial.deliver(edit self, message: Message) -> Answer? {
   // Only the next bucket in the rotation splits.
   buckets = @buckets()
   if buckets.size > buckets_before {
-    expect buckets.size == buckets_before + 1
     expect message.recipient() == :server(home(buckets_before, buckets_before))
+    @model.split()
   }
 
+  if buckets.size < buckets_before { @model.rejoin() }
+  expect buckets.size == @model.buckets()
+
   // Every record is in one place, which is its home.
-  expect buckets.sum(bucket => bucket.records.size) == @records.size
+  expect buckets.sum(bucket => bucket.records.size) == @model.records.size
   expect buckets.map(bucket => Int(bucket.place.address)).sorted()
     == List.filled_by(buckets.size, address => address)
   for bucket in buckets {
     for key, value in bucket.records {
-      expect @records.get(key.name) == value
+      expect @model.records.get(key) == value
       expect home(key.hash, buckets.size) == bucket.place.address
     }
   }
 
-  expect @cluster.coordinator.splits <= @cluster.servers.sum(server => server.gauge.tally.overflows)
+  // The model does its own counting, so a server that miscounts can't excuse a split or a rejoin.
+  expect @cluster.servers.sum(server => server.gauge.tally.overflows) == @model.overflows
+  expect @cluster.servers.sum(server => server.gauge.tally.underflows) == @model.underflows
+  expect @cluster.coordinator.splits <= @model.overflows
+  expect @cluster.coordinator.rejoins <= @model.underflows
   reaction.answer
 }
 
@@ -158,7 +153,7 @@ fn Trial.ask(edit self, client: Str, name: Str, action: Action) -> Answer {
 fn Trial.expect_reachable(edit self, client: Str, name: Str) {
   buckets = @buckets().size
   first = @ask(client, name, :get)
-  expect first.reply.receipt.found == @records.get(name)
+  expect first.reply.receipt.found == @model.records.get(Key(name))
   expect first.reply.path.size <= if first.believed.bucket_count() <= buckets { 3 } else { 4 }
   expect (first.reply.correction is none) == (first.reply.path.size == 1)
   expect @ask(client, name, :get).reply.path == [home(Key(name).hash, buckets)]
@@ -193,7 +188,7 @@ test "delivering every message again, in any order, changes nothing" (seed: Int)
   trial.in_flight = trial.ever_sent
   _ = trial.settle()
   expect trial.cluster.coordinator == before
-  expect trial.records.keys().sorted() == ["10", "11", "8", "9"]
+  expect trial.model.records.map((key, _) => key.name).sorted() == ["10", "11", "8", "9"]
 }
 
 test "a client that believes in buckets that have rejoined is sent on by way of bucket 0" {

@@ -13,6 +13,14 @@ test "the tour shows its paths, corrections, buckets and beliefs" with scenarios
   })
 }
 
+test "a new bucket has room for all that it was given" with scenarios {
+  // The split moves 1, 3 and 5 to bucket 1, which then has room for four.
+  input = "put a 1 v\nput a 3 v\nput a 5 v\nput a 7 v\n"
+  with_tool(() => {
+    expect run_command("--capacity 2", input: input).stdout.contains("\noverflows 1, splits 1, ")
+  })
+}
+
 test "an empty script shows the one empty bucket" with scenarios {
   stdout = """
 

@@ -1,3 +1,7 @@
+import random
+import ./bucket { Action }
+import ./model { Model }
+
 // Runs one line of a script, and returns the news.
 fn Simulation.play(edit self, line: Str) -> List<News> {
   some(:commands(commands)) = script.parse_line(line) else panic("that line has no commands")
@@ -34,6 +38,29 @@ test "an idle client finds every record, through growth and shrinkage, whatever 
   expect simulation.cluster.coordinator.rejoins > 0
   expect simulation.found_by(`get eve a{16..20}`) == ["nothing", "nothing", "x", "x", "x"]
   expect simulation.found_by(`get eve b{1..20}`) == List.filled(20, "nothing")
+}
+
+type SmallCapacity = Int where 1 <= it <= 5
+
+// With one request to a line, nothing depends on timing, so the model can predict every count.
+test "no fault adds a split or a rejoin, or leaves one out" (
+  seed: Int,
+  capacity: SmallCapacity,
+  chance: Chance,
+) {
+  faults = Faults { lose: chance, repeat: 2 * chance, crash: chance }
+  var simulation = Simulation(capacity, faults, seed), model = Model(capacity)
+  var rng = random.new(seed)
+  for step in 0..240 {
+    // Puts and deletes take turns to prevail.
+    is_put = (rng.below(8) > 0) == (step / 60 % 2 == 0)
+    name = "{rng.below(32)}"
+    line = if is_put { "put ann {name} v{step}" } else { "delete bob {name}" }
+    action: Action = if is_put { :put("v{step}") } else { :delete }
+    expect simulation.found_by(line) == [model.apply_and_settle(Key(name), action) else "nothing"]
+    expect simulation.cluster.coordinator.splits == model.splits
+    expect simulation.cluster.coordinator.rejoins == model.rejoins
+  }
 }
 
 test "clients that write one key at the same time each replace a different value" (seed: Int) {
