@@ -30,6 +30,10 @@ pub fn Layout.bucket_count(self) -> Int { (1 << @level) + @next }
 pub fn Layout.address_of(self, hash: Hash) -> Address {
   claim result < @bucket_count()
 
+  // The textbook's rule: use one more bit, unless that names a bucket that isn't there yet.
+  spec longer = hash % (1 << (@level + 1))
+  claim result == if longer < (1 << @level) + @next { longer } else { hash % (1 << @level) }
+
   address = low_bits(hash, @level)
   if address < @next { low_bits(hash, @level + 1) } else { address }
 }

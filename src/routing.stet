@@ -14,14 +14,25 @@ pub fn next_stop(place: Place?, hash: Hash) -> Address {
   if here.address < near < far { near } else { far }
 }
 
+// The largest layout stops one split short of 2^32 buckets, so no bucket is a half of that split.
+fn is_in_some_layout(place: Place) -> Bool {
+  place.level < 32 or low_bits(place.address, 31) < (1 << 31) - 1
+}
+
 // The smallest layout that has a bucket in this place.
 pub fn implied_layout(place: Place) -> Layout {
+  require is_in_some_layout(place)
+  claim never panics
+
   if place.level == 0 { return one_bucket }
   Layout { level: place.level - 1, next: low_bits(place.address, place.level - 1) }.grown()
 }
 
 // Improves the correction that a misdirected request carries with what one more bucket knows.
 pub fn corrected(so_far: Layout, place: Place) -> Layout {
+  require is_in_some_layout(place)
+  claim never panics
+
   implied = implied_layout(place)
   if implied.bucket_count() > so_far.bucket_count() { implied } else { so_far }
 }
@@ -49,6 +60,13 @@ pub proof fn two_forwards_catch_up(actual: Layout, believed: Layout, hash: Hash)
 pub proof fn three_forwards_reach_any_record(actual: Layout, believed: Layout, hash: Hash) {
   spec second = hop(actual, believed.address_of(hash), hash)
   claim hop(actual, hop(actual, second, hash), hash) == actual.address_of(hash)
+}
+
+// Every bucket of every layout can work out a correction.
+pub proof fn every_bucket_can_correct(actual: Layout, address: Address) {
+  require address < actual.bucket_count()
+
+  claim is_in_some_layout(actual.place_of(address))
 }
 
 // A correction never names a bucket that doesn't exist.

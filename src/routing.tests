@@ -17,3 +17,9 @@ test "a correction keeps the most that any bucket on the path knew" {
   expect corrected(one_bucket, Place { address: 5, level: 3 }) == six_buckets
   expect corrected(six_buckets, Place { address: 3, level: 2 }) == six_buckets
 }
+
+test "the last buckets of the largest layout can still correct a client" {
+  largest = Layout { level: 31, next: (1 << 31) - 1 }
+  expect corrected(one_bucket, largest.place_of(largest.bucket_count() - 1)) == largest
+  expect corrected(one_bucket, largest.place_of(largest.next)) == Layout { level: 31, next: 0 }
+}
