@@ -21,6 +21,17 @@ pub type Coordinator {
   claim @splits + max(@wanted - @layout.bucket_count(), 0)
     <= @heard.values().sum(tally => tally.overflows)
 
+  // Every overflow has its split, made or still owed, unless an underflow has cancelled it.
+  claim @wanted + @heard.values().sum(tally => tally.underflows)
+    >= 1 + @heard.values().sum(tally => tally.overflows)
+
+  // Every rejoin, whether it's made or still owed, has an underflow of its own.
+  claim @rejoins + max(@layout.bucket_count() - @wanted, 0)
+    <= @heard.values().sum(tally => tally.underflows)
+
+  // Changes are numbered in order, which is how a server tells a new one from a repeat.
+  claim if @open_change is some(open) { open.number == @splits + @rejoins }
+
   // It's only idle when nothing is owed.
   claim @open_change is not none or @wanted == @layout.bucket_count()
 
@@ -31,6 +42,21 @@ pub fn Coordinator.receive(edit self, message: ToCoordinator) -> List<Message> {
   claim if message is :report(address, tally) and is_old_news(tally, (old @heard).get(address)) {
     @wanted == old @wanted and @layout == old @layout and @open_change == old @open_change
   }
+
+  // Each new overflow earns one bucket, and each new underflow gives one up, down to the last.
+  claim @wanted == match message {
+    :report(address, tally) => max(old @wanted + earned(tally, (old @heard).get(address)), 1)
+    :done(_) => old @wanted
+  }
+
+  // What's owed begins as soon as no other change is open, and nothing else ever does.
+  spec is_free =
+    (old @open_change) is none or (message is :done(done) and (old @open_change) == done)
+  claim @splits
+    == old @splits + if is_free and @wanted > (old @layout).bucket_count() { 1 } else { 0 }
+  claim @rejoins
+    == old @rejoins + if is_free and @wanted < (old @layout).bucket_count() { 1 } else { 0 }
+  claim if is_free and @layout == old @layout { @open_change is none }
 
   // It remembers the highest totals that each server has reported, and no more.
   claim every server: Address {
@@ -59,6 +85,17 @@ pub fn Coordinator.receive(edit self, message: ToCoordinator) -> List<Message> {
       @layout != old @layout and @open_change == change and address == change.giver()
     }
   }
+
+  // It sends that order at once. Its only other message acknowledges the report that it was given.
+  claim if @layout != old @layout { result.last() is some(:to_server(_, :order(_))) }
+  claim if message is :report(address, tally) {
+    result.first() is some(:to_server(server, :noted(noted)))
+      and server == address
+      and noted == tally
+  }
+
+  claim result.size
+    == (if message is :report(_, _) { 1 } else { 0 }) + if @layout != old @layout { 1 } else { 0 }
 
   var sent = List<Message>()
   match message {
@@ -106,6 +143,13 @@ pub fn Coordinator.unanswered(self) -> Message? {
 
 spec fn is_old_news(tally: Tally, heard: Tally?) -> Bool {
   heard is some(most) and tally.overflows <= most.overflows and tally.underflows <= most.underflows
+}
+
+// How many more buckets a report calls for than the server's earlier reports did.
+spec fn earned(tally: Tally, heard: Tally?) -> Int {
+  before = heard else Tally {}
+  after = highest(tally, before)
+  (after.overflows - before.overflows) - (after.underflows - before.underflows)
 }
 
 spec fn highest(a: Tally, b: Tally) -> Tally {
