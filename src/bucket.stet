@@ -21,6 +21,8 @@ pub type Bucket {
   claim every key, _ in @records { @place.owns(key.hash) }
 
 pub fn Bucket.first() -> Bucket {
+  claim result.place.level == 0 and result.records.is_empty() and result.receipts.is_empty()
+
   Bucket { place: Place { address: 0, level: 0 }, records: Map(), receipts: Map() }
 }
 
@@ -31,30 +33,10 @@ pub fn Bucket.has_served(self, client: Str, serial: Int) -> Bool {
 // Carries out a request, unless it has been already. Returns the client's latest receipt.
 pub fn Bucket.serve(edit self, request: Request) -> Receipt {
   require @place.owns(request.key.hash)
+  claim is_served(old self, request, self) and @receipts.get(request.client) == result
 
-  // A request that comes again changes nothing.
-  claim @has_served(request.client, request.serial)
-  claim if (old self).has_served(request.client, request.serial) { identical(self, old self) }
-
-  // A new one finds what was stored, and changes its own record and no other.
-  claim if not (old self).has_served(request.client, request.serial) {
-    result == Receipt { serial: request.serial, found: (old @records).get(request.key) }
-      and match request.action {
-        :get => @records.get(request.key) == result.found
-        :put(value) => @records.get(request.key) == value
-        :delete => not @records.has(request.key)
-      }
-  }
-
-  claim every key: Key {
-    key == request.key or @records.get(key) == (old @records).get(key)
-  }
-
-  claim every client: Text {
-    client == request.client or @receipts.get(client) == (old @receipts).get(client)
-  }
-
-  claim @receipts.get(request.client) == result and @place == old @place
+  // No request is ever forgotten, so a late copy can't undo a newer write.
+  claim @has_served(request.client, request.serial) and remembers(self, old self)
 
   if @has_served(request.client, request.serial) { return @receipts[request.client] }
   found: Text? = match request.action {
@@ -71,21 +53,7 @@ pub fn Bucket.serve(edit self, request: Request) -> Receipt {
 // Takes this bucket's turn in the rotation, and returns the bucket that `layout.grown()` adds.
 pub fn Bucket.split(edit self, layout: Layout) -> Bucket {
   require @place == layout.place_of(layout.next)
-
-  claim @place == layout.grown().place_of(layout.next)
-  claim result.place == layout.grown().place_of(layout.bucket_count())
-
-  // A record moves if its address changes, and otherwise stays. None is altered or made up.
-  claim every key: Key {
-    if layout.grown().address_of(key.hash) != layout.address_of(key.hash) {
-      result.records.get(key) == (old @records).get(key) and not @records.has(key)
-    } else {
-      @records.get(key) == (old @records).get(key) and not result.records.has(key)
-    }
-  }
-
-  // Both halves remember what has been served.
-  claim @receipts == old @receipts and result.receipts == old @receipts
+  claim is_split(old self, layout, self, result)
 
   grown = layout.grown()
   kept = grown.place_of(layout.next)
@@ -99,22 +67,93 @@ pub fn Bucket.split(edit self, layout: Layout) -> Bucket {
 pub fn Bucket.rejoin(edit self, newest: Bucket, layout: Layout) {
   require @place == layout.grown().place_of(layout.next)
   require newest.place == layout.grown().place_of(layout.bucket_count())
-
-  claim @place == layout.place_of(layout.next)
-
-  // It has the records of both halves, and no others.
-  claim every key, value in old @records { @records.get(key) == value }
-  claim every key, value in newest.records { @records.get(key) == value }
-  claim every key, _ in @records { (old @records).has(key) or newest.records.has(key) }
-
-  // It remembers what either half has served.
-  claim every client, receipt in old @receipts { @has_served(client, receipt.serial) }
-  claim every client, receipt in newest.receipts { @has_served(client, receipt.serial) }
+  claim is_rejoined(old self, newest, layout, self)
+  claim remembers(self, old self) and remembers(self, newest)
 
   @place = layout.place_of(layout.next)
-  for key, value in newest.records { @records[key] = value }
+  for key, value in newest.records {
+    invariant every other: Key {
+      if newest.records.has(other) and not _rest.has(other) {
+        @records.get(other) == newest.records.get(other)
+      } else {
+        @records.get(other) == (old @records).get(other)
+      }
+    }
+
+    @records[key] = value
+  }
+
   for client, receipt in newest.receipts {
+    invariant every other: Text {
+      if _rest.has(other) {
+        @receipts.get(other) == (old @receipts).get(other)
+      } else {
+        @receipts.get(other) == later((old @receipts).get(other), newest.receipts.get(other))
+      }
+    }
+
     edit latest = @receipts.get_or_insert(client, receipt)
     if latest.serial < receipt.serial { latest = receipt }
   }
+}
+
+// What it means to serve, split and rejoin. The server's claims use these too.
+
+pub spec fn is_served(before: Bucket, request: Request, after: Bucket) -> Bool {
+  // A request that comes again changes nothing.
+  if before.has_served(request.client, request.serial) { return identical(after, before) }
+
+  // A new one finds what was stored, and changes its own record and receipt and no others.
+  found: Text? = before.records.get(request.key)
+  after.place == before.place
+    and after.receipts.get(request.client) == Receipt { serial: request.serial, found }
+    and match request.action {
+      :get => after.records.get(request.key) == found
+      :put(value) => after.records.get(request.key) == value
+      :delete => not after.records.has(request.key)
+    }
+    and every key: Key {
+      key == request.key or after.records.get(key) == before.records.get(key)
+    }
+    and every client: Text {
+      client == request.client or after.receipts.get(client) == before.receipts.get(client)
+    }
+}
+
+pub spec fn is_split(whole: Bucket, layout: Layout, kept: Bucket, moved: Bucket) -> Bool {
+  if not layout.can_grow() { return false }
+  grown = layout.grown()
+  kept.place == grown.place_of(layout.next)
+    and moved.place == grown.place_of(layout.bucket_count())
+    // A record moves if its address changes, and otherwise stays. None is altered or made up.
+    and every key: Key {
+      if grown.address_of(key.hash) != layout.address_of(key.hash) {
+        moved.records.get(key) == whole.records.get(key) and not kept.records.has(key)
+      } else {
+        kept.records.get(key) == whole.records.get(key) and not moved.records.has(key)
+      }
+    }
+    // Both halves remember what has been served.
+    and kept.receipts == whole.receipts
+    and moved.receipts == whole.receipts
+}
+
+pub spec fn is_rejoined(kept: Bucket, newest: Bucket, layout: Layout, whole: Bucket) -> Bool {
+  whole.place == layout.place_of(layout.next)
+    // It has the records of both halves, and no others.
+    and every key, value in kept.records { whole.records.get(key) == value }
+    and every key, value in newest.records { whole.records.get(key) == value }
+    and every key, _ in whole.records { kept.records.has(key) or newest.records.has(key) }
+    // It remembers what either half has served, and nothing else.
+    and every client: Text {
+      whole.receipts.get(client) == later(kept.receipts.get(client), newest.receipts.get(client))
+    }
+}
+
+spec fn later(a: Receipt?, b: Receipt?) -> Receipt? {
+  if a is some(first) and b is some(second) and first.serial < second.serial { b } else { a else b }
+}
+
+pub spec fn remembers(later: Bucket, earlier: Bucket) -> Bool {
+  every client, receipt in earlier.receipts { later.has_served(client, receipt.serial) }
 }

@@ -45,9 +45,11 @@ pub fn Layout.place_of(self, address: Address) -> Place {
   Place { address, level: if has_split { @level + 1 } else { @level } }
 }
 
+pub fn Layout.can_grow(self) -> Bool { @bucket_count() < (1 << 32) - 1 }
+
 // The layout after bucket `next` has split.
 pub fn Layout.grown(self) -> Layout {
-  require @bucket_count() < (1 << 32) - 1
+  require @can_grow()
   claim result.bucket_count() == @bucket_count() + 1
 
   if @next + 1 < 1 << @level {
@@ -78,7 +80,7 @@ pub proof fn one_bucket_owns_each_hash(layout: Layout, address: Address, hash: H
 
 // A split only changes addresses from the next bucket in the rotation to the new bucket.
 pub proof fn growth_readdresses_only_the_next_bucket(layout: Layout, hash: Hash) {
-  require layout.bucket_count() < (1 << 32) - 1
+  require layout.can_grow()
 
   claim if layout.grown().address_of(hash) != layout.address_of(hash) {
     layout.address_of(hash) == layout.next
