@@ -37,6 +37,11 @@ pub fn corrected(so_far: Layout, place: Place) -> Layout {
   if implied.bucket_count() > so_far.bucket_count() { implied } else { so_far }
 }
 
+// What a request knows of the layout once it has been to a server. A spare adds nothing.
+pub spec fn known_after(so_far: Layout, place: Place?) -> Layout {
+  if place is some(here) and is_in_some_layout(here) { corrected(so_far, here) } else { so_far }
+}
+
 // One step of a request, while every server is where `actual` puts it.
 spec fn hop(actual: Layout, from: Address, hash: Hash) -> Address {
   if from < actual.bucket_count() {

@@ -1,9 +1,12 @@
 // The rules that each record server follows. It knows only its own bucket's place.
-import ./bucket { Bucket, Request }
+part server_rules
+
+import ./bucket { Bucket, Receipt, Request, is_served }
 import ./gauge { Capacity, Gauge, Tally }
+import ./key { Key }
 import ./layout { Address, Place }
 import ./message { Change, Message, Reply, Route, ToServer }
-import ./routing
+import ./routing { known_after }
 
 pub type Server {
   pub readonly address: Address,
@@ -16,6 +19,10 @@ pub type Server {
   pub readonly gauge: Gauge,
   memory: Memory = Memory {},
 }
+  // It only holds a request while it has a parcel, and never one that it could serve.
+  claim every (request, _) in @memory.held {
+    @parcel is not none and not owns(@bucket, request.key)
+  }
 
 // What a restart loses. The rest of a Server is saved before each step's messages are sent.
 type Memory {
@@ -38,6 +45,14 @@ pub fn Server.restart(edit self) {
 }
 
 pub fn Server.receive(edit self, message: ToServer) -> List<Message> {
+  claim if message is :request(request, route) {
+    handles_request(old self, request, route, self, without_report(result))
+  }
+
+  claim if message is :received(change) {
+    handles_received(old self, change, self, without_report(result))
+  }
+
   // An order or a parcel that comes again, however late, moves no records.
   claim if message is :order(change) | :parcel(change, _) and change.number <= old @last_change {
     identical(self, old self)
@@ -77,6 +92,8 @@ fn Server.remember_noted(edit self, noted: Tally) -> List<Message> {
 }
 
 fn Server.serve_or_forward(edit self, request: Request, route: Route) -> List<Message> {
+  claim handles_request(old self, request, route, self, result)
+
   place: Place? = @bucket?.place
   path = route.path + [@address]
   known = if place is some(here) { routing.corrected(route.known, here) } else { route.known }
@@ -124,6 +141,7 @@ fn Server.give(edit self, change: Change) -> List<Message> {
 
 fn Server.accept(edit self, change: Change, parcel: Bucket) -> List<Message> {
   if change.number > @last_change {
+    if @parcel is not none { panic("a parcel came before the last change was done") }
     @last_change = change.number
     match change.kind {
       :split => {
@@ -143,6 +161,8 @@ fn Server.accept(edit self, change: Change, parcel: Bucket) -> List<Message> {
 }
 
 fn Server.finish(edit self, change: Change) -> List<Message> {
+  claim handles_received(old self, change, self, result)
+
   if change.number != @last_change { return [] }
   @parcel = none
 

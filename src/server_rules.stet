@@ -1,0 +1,81 @@
+// What a server has to do with each message. `Server.receive` claims these. In each, `before` and
+// `after` are the server's states, and `sent` is what it sends, apart from any report.
+part of server
+
+pub spec fn owns(bucket: Bucket?, key: Key) -> Bool {
+  bucket is some(own) and own.place.owns(key.hash)
+}
+
+// It serves a key that it owns. It holds any other while its parcel is on its way, and otherwise
+// forwards it.
+spec fn handles_request(
+  before: Server,
+  request: Request,
+  route: Route,
+  after: Server,
+  sent: [Message],
+) -> Bool {
+  if owns(before.bucket, request.key) {
+    return before.bucket is some(bucket)
+      and after.bucket is some(served)
+      and is_served(bucket, request, served)
+      and after.memory.held == before.memory.held
+      and served.receipts.get(request.client) is some(receipt)
+      and if receipt.serial > request.serial {
+        sent.is_empty()
+      } else {
+        sent is [reply] and is_reply(reply, before, request, route, receipt)
+      }
+  }
+
+  identical(after.bucket, before.bucket)
+    and if before.parcel is not none {
+      sent.is_empty() and after.memory.held == before.memory.held + [(request, route)]
+    } else {
+      sent is [forward] and is_forward(forward, before, request, route)
+    }
+}
+
+// A reply has the whole path, and has a correction just if the request came from another server.
+pub spec fn is_reply(
+  sent: Message,
+  server: Server,
+  request: Request,
+  route: Route,
+  receipt: Receipt,
+) -> Bool {
+  sent is :to_client(name, reply)
+    and name == request.client
+    and reply.receipt == receipt
+    and reply.path == route.path + [server.address]
+    and if route.path.is_empty() {
+      reply.correction is none
+    } else {
+      reply.correction == known_after(route.known, server.bucket?.place)
+    }
+}
+
+// The same request goes to its next stop, and carries what this server knows of the layout.
+pub spec fn is_forward(sent: Message, server: Server, request: Request, route: Route) -> Bool {
+  sent is :to_server(address, :request(forwarded, onward))
+    and address == routing.next_stop(server.bucket?.place, request.key.hash)
+    and forwarded == request
+    and onward.path == route.path + [server.address]
+    and onward.known == known_after(route.known, server.bucket?.place)
+}
+
+// Once the taker has the parcel, the giver drops it, says so, and forwards each request it held.
+spec fn handles_received(before: Server, change: Change, after: Server, sent: [Message]) -> Bool {
+  if change.number != before.last_change { return identical(after, before) and sent.is_empty() }
+
+  held = before.memory.held
+  after.parcel is none
+    and identical(after.bucket, before.bucket)
+    and sent.size == 1 + held.size
+    and sent[0] == :to_coordinator(:done(change))
+    and every at, (request, route) in held { is_forward(sent[1 + at], before, request, route) }
+}
+
+spec fn without_report(sent: [Message]) -> [Message] {
+  if sent.last() is some(:to_coordinator(:report(_, _))) { sent[..sent.size - 1] } else { sent }
+}
