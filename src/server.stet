@@ -1,7 +1,7 @@
 // The rules that each record server follows. It knows only its own bucket's place.
 part server_rules
 
-import ./bucket { Bucket, Receipt, Request, is_served }
+import ./bucket { Bucket, Receipt, Request, is_rejoined, is_served, is_split }
 import ./gauge { Capacity, Gauge, Tally }
 import ./key { Key }
 import ./layout { Address, Place }
@@ -45,13 +45,8 @@ pub fn Server.restart(edit self) {
 }
 
 pub fn Server.receive(edit self, message: ToServer) -> List<Message> {
-  claim if message is :request(request, route) {
-    handles_request(old self, request, route, self, without_report(result))
-  }
-
-  claim if message is :received(change) {
-    handles_received(old self, change, self, without_report(result))
-  }
+  claim handles(old self, message, self, without_report(result))
+  claim @address == old @address
 
   // An order or a parcel that comes again, however late, moves no records.
   claim if message is :order(change) | :parcel(change, _) and change.number <= old @last_change {
@@ -60,6 +55,11 @@ pub fn Server.receive(edit self, message: ToServer) -> List<Message> {
 
   claim if message is :order(change) | :parcel(change, _) { @last_change >= change.number }
   claim @last_change >= old @last_change
+
+  // Nothing else starts a change.
+  claim if message is :request(_, _) | :noted(_) | :received(_) { @last_change == old @last_change }
+
+  claim if old @parcel is none and message is not :order(_) { @parcel is none }
 
   // Records that were given up are only dropped when this change's taker says that it has them.
   claim if old @parcel is not none and not identical(@parcel, old @parcel) {
@@ -120,6 +120,8 @@ fn Server.serve_or_forward(edit self, request: Request, route: Route) -> List<Me
 }
 
 fn Server.give(edit self, change: Change) -> List<Message> {
+  claim handles_order(old self, change, self, result)
+
   if change.number < @last_change { return [] }
   if change.number > @last_change {
     if @parcel is not none { panic("a change began before the last one was done") }
@@ -140,6 +142,8 @@ fn Server.give(edit self, change: Change) -> List<Message> {
 }
 
 fn Server.accept(edit self, change: Change, parcel: Bucket) -> List<Message> {
+  claim handles_parcel(old self, change, parcel, self, result)
+
   if change.number > @last_change {
     if @parcel is not none { panic("a parcel came before the last change was done") }
     @last_change = change.number

@@ -6,6 +6,16 @@ pub spec fn owns(bucket: Bucket?, key: Key) -> Bool {
   bucket is some(own) and own.place.owns(key.hash)
 }
 
+spec fn handles(before: Server, message: ToServer, after: Server, sent: [Message]) -> Bool {
+  match message {
+    :request(request, route) => handles_request(before, request, route, after, sent)
+    :noted(_) => identical(after.bucket, before.bucket) and sent.is_empty()
+    :order(change) => handles_order(before, change, after, sent)
+    :parcel(change, parcel) => handles_parcel(before, change, parcel, after, sent)
+    :received(change) => handles_received(before, change, after, sent)
+  }
+}
+
 // It serves a key that it owns. It holds any other while its parcel is on its way, and otherwise
 // forwards it.
 spec fn handles_request(
@@ -62,6 +72,53 @@ pub spec fn is_forward(sent: Message, server: Server, request: Request, route: R
     and forwarded == request
     and onward.path == route.path + [server.address]
     and onward.known == known_after(route.known, server.bucket?.place)
+}
+
+// A new order makes the parcel: the readdressed records for a split, or all of them for a rejoin.
+// Until the taker has that very parcel, each copy of the order sends it again.
+spec fn handles_order(before: Server, change: Change, after: Server, sent: [Message]) -> Bool {
+  if change.number < before.last_change { return sent.is_empty() }
+  if change.number > before.last_change and not has_given(before, change, after) { return false }
+
+  if after.parcel is some(parcel) {
+    sent is [:to_server(address, :parcel(about, contents))]
+      and address == change.taker()
+      and about == change
+      and identical(contents, parcel)
+  } else {
+    sent is [:to_coordinator(:done(about))] and about == change
+  }
+}
+
+spec fn has_given(before: Server, change: Change, after: Server) -> Bool {
+  after.last_change == change.number
+    and before.bucket is some(whole)
+    and after.parcel is some(parcel)
+    and match change.kind {
+      :split => after.bucket is some(kept) and is_split(whole, change.smaller, kept, parcel)
+      :rejoin => after.bucket is none and identical(parcel, whole)
+    }
+}
+
+// The taker keeps all of a new parcel, and acknowledges every copy.
+spec fn handles_parcel(
+  before: Server,
+  change: Change,
+  parcel: Bucket,
+  after: Server,
+  sent: [Message],
+) -> Bool {
+  sent is [:to_server(address, :received(about))]
+    and address == change.giver()
+    and about == change
+    and (change.number <= before.last_change or has_taken(before, change, parcel, after))
+}
+
+spec fn has_taken(before: Server, change: Change, parcel: Bucket, after: Server) -> Bool {
+  after.last_change == change.number and after.bucket is some(whole) and match change.kind {
+    :split => before.bucket is none and identical(whole, parcel)
+    :rejoin => before.bucket is some(kept) and is_rejoined(kept, parcel, change.smaller, whole)
+  }
 }
 
 // Once the taker has the parcel, the giver drops it, says so, and forwards each request it held.
