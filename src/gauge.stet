@@ -8,13 +8,14 @@ pub type Capacity = Int where it >= 1, "must be at least 1"
 pub data Tally { overflows: Size = 0, underflows: Size = 0 }
 
 pub type Gauge {
-  capacity: Capacity,
+  pub readonly capacity: Capacity,
   // The bucket overflows when it has more records than this.
   pub readonly room: Int,
   // Whether its present lack of records has been counted.
   has_underflowed: Bool = false,
   pub readonly tally: Tally = Tally {},
 }
+  claim @room >= @capacity and @room % @capacity == 0
 
 pub fn Gauge.new(capacity: Capacity) -> Gauge { Gauge { capacity, room: capacity } }
 
@@ -42,7 +43,7 @@ pub fn Gauge.note_delete(edit self, records: Size) {
 
 // A split counts as neither. If a thin half were an underflow, each split would undo itself.
 pub fn Gauge.note_split(edit self, records: Size) {
-  claim @tally == old @tally
+  claim follows_split(old self, records, self)
 
   @room = max(records, 1).round_up(@capacity)
   @has_underflowed = false
@@ -51,9 +52,43 @@ pub fn Gauge.note_split(edit self, records: Size) {
 // A bucket that's still nearly empty asks for another rejoin, so an emptied archive folds up. One
 // that's crowded overflows, which cancels a rejoin that's still owed, so it doesn't fold too far.
 pub fn Gauge.note_rejoin(edit self, records: Size) {
-  claim @tally.overflows == old @tally.overflows + if records > 2 * @capacity { 1 } else { 0 }
+  claim follows_rejoin(old self, records, self)
 
   @note_split(records)
   @note_delete(records)
   if records - @capacity > @capacity { @tally.overflows += 1 }
+}
+
+// How a gauge has to follow its bucket, which now `has` that many records. The server's claims use
+// these to tie each count to the records themselves.
+
+pub spec fn follows_request(before: Gauge, had: Int, has: Int, after: Gauge) -> Bool {
+  overflows = has > had and has > before.room
+  underflows = has < had and 4 * has <= before.capacity and not before.has_underflowed
+  refills = has > had and 2 * has > before.capacity
+  counts(before, overflows, underflows, after)
+    and after.room == before.room + (if overflows { before.capacity } else { 0 })
+    and after.has_underflowed == (underflows or (before.has_underflowed and not refills))
+}
+
+pub spec fn follows_split(before: Gauge, has: Int, after: Gauge) -> Bool {
+  counts(before, false, false, after) and just_fits(after, has) and not after.has_underflowed
+}
+
+pub spec fn follows_rejoin(before: Gauge, has: Int, after: Gauge) -> Bool {
+  underflows = 4 * has <= before.capacity
+  counts(before, has > 2 * before.capacity, underflows, after)
+    and just_fits(after, has)
+    and after.has_underflowed == underflows
+}
+
+spec fn counts(before: Gauge, overflows: Bool, underflows: Bool, after: Gauge) -> Bool {
+  after.capacity == before.capacity
+    and after.tally.overflows == before.tally.overflows + (if overflows { 1 } else { 0 })
+    and after.tally.underflows == before.tally.underflows + (if underflows { 1 } else { 0 })
+}
+
+// The room is as few buckets' worth as will hold the records.
+spec fn just_fits(gauge: Gauge, records: Int) -> Bool {
+  gauge.room - gauge.capacity < max(records, 1) <= gauge.room
 }

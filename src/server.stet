@@ -2,7 +2,7 @@
 part server_rules
 
 import ./bucket { Bucket, Receipt, Request, is_rejoined, is_served, is_split }
-import ./gauge { Capacity, Gauge, Tally }
+import ./gauge { Capacity, Gauge, Tally, follows_rejoin, follows_request, follows_split }
 import ./key { Key }
 import ./layout { Address, Place }
 import ./message { Change, Message, Reply, Route, ToServer }
@@ -19,6 +19,9 @@ pub type Server {
   pub readonly gauge: Gauge,
   memory: Memory = Memory {},
 }
+  // No overflow goes uncounted.
+  claim size_of(@bucket) <= @gauge.room
+
   // It only holds a request while it has a parcel, and never one that it could serve.
   claim every (request, _) in @memory.held {
     @parcel is not none and not owns(@bucket, request.key)
@@ -46,7 +49,29 @@ pub fn Server.restart(edit self) {
 
 pub fn Server.receive(edit self, message: ToServer) -> List<Message> {
   claim handles(old self, message, self, without_report(result))
+  claim gauge_follows(old self, message, self)
   claim @address == old @address
+
+  // Nothing that comes again is an overflow. It takes a new rejoin, or one more record in a bucket
+  // that held an exact number of buckets' worth.
+  claim if @gauge.tally.overflows != old @gauge.tally.overflows {
+    size_of(@bucket) > @gauge.capacity and match message {
+      :request(_, _) =>
+        size_of(@bucket) == size_of(old @bucket) + 1 and size_of(old @bucket) % @gauge.capacity == 0
+      :parcel(change, _) => change.kind == :rejoin and change.number > old @last_change
+      else => false
+    }
+  }
+
+  // It reports at once when its tally changes, and only takes that very tally as noted.
+  claim if @gauge.tally != old @gauge.tally {
+    result.last() is some(last) and is_report(last, self)
+  } else {
+    without_report(result).size == result.size
+  }
+
+  claim @memory.noted
+    == if message is :noted(noted) and noted == @gauge.tally { noted } else { old @memory.noted }
 
   // An order or a parcel that comes again, however late, moves no records.
   claim if message is :order(change) | :parcel(change, _) and change.number <= old @last_change {
@@ -81,6 +106,12 @@ pub fn Server.receive(edit self, message: ToServer) -> List<Message> {
 
 // The message to send again if no answer comes.
 pub fn Server.unanswered(self) -> Message? {
+  claim if @memory.noted == @gauge.tally {
+    result is none
+  } else {
+    result is some(sent) and is_report(sent, self)
+  }
+
   if @memory.noted == @gauge.tally { none } else { @report() }
 }
 
@@ -93,6 +124,7 @@ fn Server.remember_noted(edit self, noted: Tally) -> List<Message> {
 
 fn Server.serve_or_forward(edit self, request: Request, route: Route) -> List<Message> {
   claim handles_request(old self, request, route, self, result)
+  claim follows_request(old @gauge, size_of(old @bucket), size_of(@bucket), @gauge)
 
   place: Place? = @bucket?.place
   path = route.path + [@address]
@@ -165,7 +197,7 @@ fn Server.accept(edit self, change: Change, parcel: Bucket) -> List<Message> {
 }
 
 fn Server.finish(edit self, change: Change) -> List<Message> {
-  claim handles_received(old self, change, self, result)
+  claim handles_received(old self, change, self, result) and @gauge == old @gauge
 
   if change.number != @last_change { return [] }
   @parcel = none

@@ -133,6 +133,29 @@ spec fn handles_received(before: Server, change: Change, after: Server, sent: [M
     and every at, (request, route) in held { is_forward(sent[1 + at], before, request, route) }
 }
 
+// The gauge counts what happened to the records, and nothing else.
+spec fn gauge_follows(before: Server, message: ToServer, after: Server) -> Bool {
+  has = size_of(after.bucket)
+  match message {
+    :request(_, _) => follows_request(before.gauge, size_of(before.bucket), has, after.gauge)
+    :order(change) if change.number > before.last_change and change.kind == :split =>
+      follows_split(before.gauge, has, after.gauge)
+    :parcel(change, _) if change.number > before.last_change => match change.kind {
+      :split => follows_split(before.gauge, has, after.gauge)
+      :rejoin => follows_rejoin(before.gauge, has, after.gauge)
+    }
+    else => after.gauge == before.gauge
+  }
+}
+
+spec fn size_of(bucket: Bucket?) -> Int { bucket?.records.size else 0 }
+
+spec fn is_report(sent: Message, server: Server) -> Bool {
+  sent is :to_coordinator(:report(address, tally))
+    and address == server.address
+    and tally == server.gauge.tally
+}
+
 spec fn without_report(sent: [Message]) -> [Message] {
   if sent.last() is some(:to_coordinator(:report(_, _))) { sent[..sent.size - 1] } else { sent }
 }
