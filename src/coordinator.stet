@@ -31,6 +31,7 @@ pub type Coordinator {
 
   // Changes are numbered in order, which is how a server tells a new one from a repeat.
   claim if @open_change is some(open) { open.number == @splits + @rejoins }
+  claim if @open_change is some(open) { open.smaller.can_grow() and open.after() == @layout }
 
   // It's only idle when nothing is owed.
   claim @open_change is not none or @wanted == @layout.bucket_count()
@@ -71,6 +72,7 @@ pub fn Coordinator.receive(edit self, message: ToCoordinator) -> List<Message> {
   claim @layout == old @layout
     or (@open_change is some(change)
       and is_step(change, old @layout, @layout)
+      and change.before() == old @layout
       and (old @open_change is none or (message is :done(done) and old @open_change == done)))
 
   claim @splits >= old @splits and @rejoins >= old @rejoins

@@ -87,3 +87,15 @@ pub proof fn growth_readdresses_only_the_next_bucket(layout: Layout, hash: Hash)
       and layout.grown().address_of(hash) == layout.bucket_count()
   }
 }
+
+// Where a layout puts a server's bucket, which is nowhere if the server is a spare.
+pub spec fn place_in(layout: Layout, address: Address) -> Place? {
+  if address < layout.bucket_count() { layout.place_of(address) } else { none }
+}
+
+// A split leaves every other server as it was.
+pub proof fn growth_moves_only_two_servers(layout: Layout, address: Address) {
+  require layout.can_grow() and address != layout.next and address != layout.bucket_count()
+
+  claim place_in(layout.grown(), address) == place_in(layout, address)
+}

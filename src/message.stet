@@ -50,6 +50,19 @@ pub fn Change.taker(self) -> Address {
   }
 }
 
+// The layouts on either side of a change. No change is made to a layout that can't grow.
+pub spec fn Change.larger(self) -> Layout {
+  if @smaller.can_grow() { @smaller.grown() } else { @smaller }
+}
+
+pub spec fn Change.before(self) -> Layout {
+  if @kind == :split { @smaller } else { @larger() }
+}
+
+pub spec fn Change.after(self) -> Layout {
+  if @kind == :split { @larger() } else { @smaller }
+}
+
 pub fn Message.recipient(self) -> Node {
   match self {
     :to_coordinator(_) => :coordinator

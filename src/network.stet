@@ -32,12 +32,31 @@ pub type Network {
   pub readonly repeated: Int = 0,
 }
 
+pub spec fn Network.carries(self, message: Message) -> Bool {
+  any scheduled in @queue.items() {
+    scheduled.event is :arrival(_, carried) and identical(carried, message)
+  }
+}
+
+// The network makes up no message and alters none.
+spec fn Network.adds_nothing_to(self, earlier: Network) -> Bool {
+  every message: Message {
+    if @carries(message) { earlier.carries(message) }
+  }
+}
+
 pub fn Network.new(faults: Faults, seed: Int) -> Network {
+  claim every message: Message { not result.carries(message) }
+
   Network { faults, rng: random.new(seed) }
 }
 
 // Returns false if the message was lost. Its repeat may arrive even so.
 pub fn Network.send(edit self, from: Node, take message: Message) -> Bool {
+  claim every other: Message {
+    if @carries(other) { (old self).carries(other) or identical(other, message) }
+  }
+
   @sent += 1
   if @happens(@faults.repeat) {
     @repeated += 1
@@ -53,10 +72,17 @@ pub fn Network.send(edit self, from: Node, take message: Message) -> Bool {
   true
 }
 
-pub fn Network.set_alarm(edit self, node: Node, tick: Int) { @schedule(tick, :alarm(node)) }
+pub fn Network.set_alarm(edit self, node: Node, tick: Int) {
+  claim @adds_nothing_to(old self)
+
+  @schedule(tick, :alarm(node))
+}
 
 // Moves the clock to the next event, and returns it.
 pub fn Network.next(edit self) -> Event? {
+  claim @adds_nothing_to(old self)
+  claim if result is some(:arrival(_, message)) { (old self).carries(message) }
+
   Scheduled { tick, event, .. } = try @queue.pop(is_earlier)
   @now = tick
   event

@@ -40,6 +40,10 @@ pub type Simulation {
   last_progress: Int = 0,
   news: List<News> = [],
 }
+  // This is what lets the cluster's claims cover every run.
+  claim every message: Message {
+    if @network.carries(message) { @cluster.admits(message) }
+  }
 
 pub fn Simulation.new(capacity: Capacity, faults: Faults, seed: Int) -> Simulation {
   Simulation { cluster: Cluster(capacity), network: Network(faults, seed) }
@@ -84,6 +88,8 @@ fn Simulation.begin_next_request(edit self, client: Str) {
 }
 
 fn Simulation.arrive(edit self, from: Node, message: Message) {
+  proved require @cluster.admits(message)
+
   node = message.recipient()
   crash = if @down.has(node) { none } else { @network.draw_crash() }
   if crash == :before_reading { @take_down(node) }
@@ -107,6 +113,8 @@ fn Simulation.arrive(edit self, from: Node, message: Message) {
 
 // Sends what a node has to say, and sets or clears its retry timer.
 fn Simulation.send(edit self, from: Node, messages: [Message]) {
+  proved require every message in messages { @cluster.admits(message) }
+
   if @cluster.unanswered(from) is some(awaited) {
     if messages.has(awaited) { @set_alarm(from, retry_wait) }
   } else {

@@ -1,0 +1,86 @@
+// What holds of all the nodes together, in every state that any loss, repeat, reordering or restart
+// can lead to. Only proofs look at more than one node like this.
+part of cluster
+
+// What the server at an address has saved. One that no message has needed yet is a spare.
+spec data Holding { bucket: Bucket?, parcel: Bucket?, last_change: Int }
+
+spec fn holding(servers: [Server], address: Address) -> Holding {
+  if address >= servers.size {
+    return Holding { bucket: none, parcel: none, last_change: 0 }
+  }
+
+  server = servers[address]
+  Holding { bucket: server.bucket, parcel: server.parcel, last_change: server.last_change }
+}
+
+spec fn has_acted(servers: [Server], address: Address, change: Change) -> Bool {
+  holding(servers, address).last_change >= change.number
+}
+
+// Every server is where the layout puts it, but for its part in the open change. The giver acts
+// first, and has the newest bucket as its parcel until the taker does.
+spec fn is_in_step(coordinator: Coordinator, servers: [Server]) -> Bool {
+  (every address: Address { keeps_step(coordinator, address, holding(servers, address)) })
+    and if coordinator.open_change is some(change) {
+      if has_acted(servers, change.taker(), change) {
+        has_acted(servers, change.giver(), change)
+      } else if has_acted(servers, change.giver(), change) {
+        holding(servers, change.giver()).parcel is some(parcel)
+          and parcel.place == place_in(change.larger(), change.smaller.bucket_count())
+      } else {
+        true
+      }
+    }
+}
+
+spec fn keeps_step(coordinator: Coordinator, address: Address, server: Holding) -> Bool {
+  place: Place? = server.bucket?.place
+  if server.last_change > coordinator.splits + coordinator.rejoins { return false }
+  change = coordinator.open_change
+    else return place == place_in(coordinator.layout, address) and server.parcel is none
+
+  if server.last_change < change.number {
+    place == place_in(change.before(), address) and server.parcel is none
+  } else {
+    place == place_in(change.after(), address)
+      and (address == change.giver() or (address == change.taker() and server.parcel is none))
+  }
+}
+
+// This is true of each message that a node sends, and stays true for good. So the network may
+// deliver any of them, at any time and however often.
+pub spec fn Cluster.admits(self, message: Message) -> Bool {
+  is_admitted(@coordinator, @servers, message)
+}
+
+spec fn is_admitted(coordinator: Coordinator, servers: [Server], message: Message) -> Bool {
+  open = coordinator.open_change
+  match message {
+    :to_server(address, :order(change)) => was_ordered(coordinator, change)
+      and address == change.giver()
+      and (open == change or has_acted(servers, address, change))
+    :to_server(address, :parcel(change, parcel)) => was_ordered(coordinator, change)
+      and address == change.taker()
+      and (has_acted(servers, address, change)
+        or (open == change
+          and holding(servers, change.giver()).parcel is some(kept)
+          and identical(kept, parcel)))
+    :to_server(address, :received(change)) => was_ordered(coordinator, change)
+      and address == change.giver()
+      and (open != change or has_acted(servers, change.taker(), change))
+    :to_coordinator(:done(change)) => was_ordered(coordinator, change)
+      and (open != change
+        or (has_acted(servers, change.giver(), change)
+          and holding(servers, change.giver()).parcel is none))
+    else => true
+  }
+}
+
+spec fn was_ordered(coordinator: Coordinator, change: Change) -> Bool {
+  if coordinator.open_change is some(open) {
+    change == open or change.number < open.number
+  } else {
+    change.number <= coordinator.splits + coordinator.rejoins
+  }
+}
