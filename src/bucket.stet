@@ -134,8 +134,8 @@ pub spec fn is_split(whole: Bucket, layout: Layout, kept: Bucket, moved: Bucket)
       }
     }
     // Both halves remember what has been served.
-    and kept.receipts == whole.receipts
-    and moved.receipts == whole.receipts
+    and identical(kept.receipts, whole.receipts)
+    and identical(moved.receipts, whole.receipts)
 }
 
 pub spec fn is_rejoined(kept: Bucket, newest: Bucket, layout: Layout, whole: Bucket) -> Bool {

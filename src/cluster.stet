@@ -1,15 +1,15 @@
 // Every node in one value, with no network between them. Whoever drives it chooses which messages
 // arrive, and when. No node is ever shown another's state.
-part cluster_rules
+part cluster_rules, cluster_proofs
 
-import ./bucket { Action, Bucket }
+import ./bucket { Action, Bucket, Request, is_rejoined, is_served, remembers }
 import ./client { Answer, Client }
 import ./coordinator { Coordinator }
 import ./gauge { Capacity }
 import ./key { Key }
-import ./layout { Address, Place, growth_moves_only_two_servers, place_in }
-import ./message { Change, Message, Node }
-import ./server { Server }
+import ./layout { Address, Layout, Place, growth_readdresses_only_the_next_bucket, place_in }
+import ./message { Change, Message, Node, Route, ToServer }
+import ./server { Server, handles, owns, without_report }
 
 pub type Cluster {
   pub readonly capacity: Capacity,
@@ -25,6 +25,10 @@ pub type Cluster {
 pub data Reaction { sent: List<Message> = [], answer: Answer? = none }
 
 pub fn Cluster.new(capacity: Capacity) -> Cluster {
+  claim every key: Key {
+    result.keeper(key) is some(bucket) and bucket.records.is_empty()
+  }
+
   Cluster { capacity, coordinator: Coordinator(), servers: [Server(0, capacity)], clients: Map() }
 }
 
@@ -37,19 +41,42 @@ pub fn Cluster.begin(edit self, name: Str, key: Key, action: Action) -> Message 
 
 pub fn Cluster.deliver(edit self, message: Message) -> Reaction {
   proved require @admits(message)
+  claim every key: Key { keeps_record(old self, message, self, key) }
   claim every sent in result.sent { @admits(sent) }
   claim every earlier: Message {
     if (old self).admits(earlier) { @admits(earlier) }
   }
 
   match message {
-    :to_coordinator(body) => Reaction { sent: @coordinator.receive(body) }
+    :to_coordinator(body) => {
+      sent = @coordinator.receive(body)
+      prove every key: Key { identical(@keeper(key), (old self).keeper(key)) }
+      Reaction { sent }
+    }
     :to_client(name, reply) => Reaction { answer: @clients[name].receive(reply) }
     :to_server(address, body) => {
-      while @servers.size <= address { @servers.push(Server(@servers.size, @capacity)) }
-      Reaction { sent: @servers[address].receive(body) }
+      @add_spares_up_to(address)
+      spec ready = self
+      sent = @servers[address].receive(body)
+      prove is_server_step(ready, address, body, without_report(sent), self)
+      prove every key: Key { keeps_record(ready, message, self, key) } by {
+        a_server_keeps_each_record(ready, address, body, without_report(sent), self, key)
+      }
+
+      Reaction { sent }
     }
   }
+}
+
+fn Cluster.add_spares_up_to(edit self, address: Address) {
+  claim address < @servers.size and identical(self, Cluster { ..old self, servers: @servers })
+  claim every other: Address {
+    identical(holding(@servers, other), holding(old @servers, other))
+  }
+
+  claim every key: Key { identical(@keeper(key), (old self).keeper(key)) }
+
+  while @servers.size <= address { @servers.push(Server(@servers.size, @capacity)) }
 }
 
 // The message that a node will send again if no answer comes.
@@ -65,6 +92,7 @@ pub fn Cluster.unanswered(self, node: Node) -> Message? {
 
 // A node that hasn't been used yet has nothing to forget.
 pub fn Cluster.restart(edit self, node: Node) {
+  claim every key: Key { identical(@keeper(key), (old self).keeper(key)) }
   claim every earlier: Message {
     if (old self).admits(earlier) { @admits(earlier) }
   }

@@ -84,3 +84,55 @@ spec fn was_ordered(coordinator: Coordinator, change: Change) -> Bool {
     change.number <= coordinator.splits + coordinator.rejoins
   }
 }
+
+// The server that has a key's bucket, or none while the key is on its way to another server.
+spec fn Cluster.home(self, key: Key) -> Address? {
+  change = @coordinator.open_change else return @coordinator.layout.address_of(key.hash)
+  from = change.before().address_of(key.hash)
+  to = change.after().address_of(key.hash)
+  if from == to or not has_acted(@servers, change.giver(), change) { return from }
+  if has_acted(@servers, change.taker(), change) { to } else { none }
+}
+
+// The bucket that a key belongs in, which is the giver's parcel while it's on its way.
+spec fn Cluster.keeper(self, key: Key) -> Bucket? {
+  if @home(key) is some(address) { return holding(@servers, address).bucket }
+  holding(@servers, (try @coordinator.open_change).giver()).parcel
+}
+
+// The request that a message has a server carry out, or find that it has already.
+spec fn Cluster.serves(self, message: Message) -> Request? {
+  :to_server(address, :request(request, _)) = message else return none
+  if owns(holding(@servers, address).bucket, request.key) { request } else { none }
+}
+
+// A record only changes when a request for it is served. What has been served is never forgotten,
+// wherever the key goes, so a late copy of a request changes nothing.
+spec fn keeps_record(before: Cluster, message: Message, after: Cluster, key: Key) -> Bool {
+  if before.serves(message) is some(request) and request.key == key {
+    before.keeper(key) is some(was)
+      and after.keeper(key) is some(now)
+      and is_served(was, request, now)
+      and remembers(now, was)
+  } else {
+    carries_over(before.keeper(key), after.keeper(key), key)
+  }
+}
+
+spec fn carries_over(before: Bucket?, after: Bucket?, key: Key) -> Bool {
+  before is some(was)
+    and after is some(now)
+    and now.records.get(key) == was.records.get(key)
+    and remembers(now, was)
+}
+
+// Every key has a bucket, and no other server's bucket has its record.
+pub proof fn each_record_is_in_one_bucket(cluster: Cluster, key: Key, address: Address) {
+  spec bucket = holding(cluster.servers, address).bucket
+  claim owns(cluster.keeper(key), key)
+  claim if bucket is some(own) and own.records.has(key) { cluster.home(key) == address }
+  claim owns(bucket, key) == (cluster.home(key) == address)
+
+  every_key_has_a_keeper(cluster, key)
+  only_the_keeper_owns(cluster, key, address)
+}

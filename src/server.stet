@@ -81,11 +81,6 @@ pub fn Server.receive(edit self, message: ToServer) -> List<Message> {
   claim if message is :order(change) | :parcel(change, _) { @last_change >= change.number }
   claim @last_change >= old @last_change
 
-  // Nothing else starts a change.
-  claim if message is :request(_, _) | :noted(_) | :received(_) { @last_change == old @last_change }
-
-  claim if old @parcel is none and message is not :order(_) { @parcel is none }
-
   // Records that were given up are only dropped when this change's taker says that it has them.
   claim if old @parcel is not none and not identical(@parcel, old @parcel) {
     message is :received(change) and change.number == old @last_change

@@ -6,10 +6,10 @@ pub spec fn owns(bucket: Bucket?, key: Key) -> Bool {
   bucket is some(own) and own.place.owns(key.hash)
 }
 
-spec fn handles(before: Server, message: ToServer, after: Server, sent: [Message]) -> Bool {
+pub spec fn handles(before: Server, message: ToServer, after: Server, sent: [Message]) -> Bool {
   match message {
     :request(request, route) => handles_request(before, request, route, after, sent)
-    :noted(_) => identical(after.bucket, before.bucket) and sent.is_empty()
+    :noted(_) => identical(after, Server { ..before, memory: after.memory }) and sent.is_empty()
     :order(change) => handles_order(before, change, after, sent)
     :parcel(change, parcel) => handles_parcel(before, change, parcel, after, sent)
     :received(change) => handles_received(before, change, after, sent)
@@ -25,6 +25,10 @@ spec fn handles_request(
   after: Server,
   sent: [Message],
 ) -> Bool {
+  if not identical(after.parcel, before.parcel) or after.last_change != before.last_change {
+    return false
+  }
+
   if owns(before.bucket, request.key) {
     return before.bucket is some(bucket)
       and after.bucket is some(served)
@@ -77,9 +81,12 @@ pub spec fn is_forward(sent: Message, server: Server, request: Request, route: R
 // A new order makes the parcel: the readdressed records for a split, or all of them for a rejoin.
 // Until the taker has that very parcel, each copy of the order sends it again.
 spec fn handles_order(before: Server, change: Change, after: Server, sent: [Message]) -> Bool {
-  if change.number < before.last_change { return sent.is_empty() }
-  if change.number > before.last_change and not has_given(before, change, after) { return false }
+  is_new = change.number > before.last_change
+  if not (if is_new { has_given(before, change, after) } else { identical(after, before) }) {
+    return false
+  }
 
+  if change.number < before.last_change { return sent.is_empty() }
   if after.parcel is some(parcel) {
     sent is [:to_server(address, :parcel(about, contents))]
       and address == change.taker()
@@ -111,14 +118,21 @@ spec fn handles_parcel(
   sent is [:to_server(address, :received(about))]
     and address == change.giver()
     and about == change
-    and (change.number <= before.last_change or has_taken(before, change, parcel, after))
+    and if change.number > before.last_change {
+      has_taken(before, change, parcel, after)
+    } else {
+      identical(after, before)
+    }
 }
 
 spec fn has_taken(before: Server, change: Change, parcel: Bucket, after: Server) -> Bool {
-  after.last_change == change.number and after.bucket is some(whole) and match change.kind {
-    :split => before.bucket is none and identical(whole, parcel)
-    :rejoin => before.bucket is some(kept) and is_rejoined(kept, parcel, change.smaller, whole)
-  }
+  after.last_change == change.number
+    and after.parcel is none
+    and after.bucket is some(whole)
+    and match change.kind {
+      :split => before.bucket is none and identical(whole, parcel)
+      :rejoin => before.bucket is some(kept) and is_rejoined(kept, parcel, change.smaller, whole)
+    }
 }
 
 // Once the taker has the parcel, the giver drops it, says so, and forwards each request it held.
@@ -127,6 +141,7 @@ spec fn handles_received(before: Server, change: Change, after: Server, sent: [M
 
   held = before.memory.held
   after.parcel is none
+    and after.last_change == before.last_change
     and identical(after.bucket, before.bucket)
     and sent.size == 1 + held.size
     and sent[0] == :to_coordinator(:done(change))
@@ -156,6 +171,6 @@ spec fn is_report(sent: Message, server: Server) -> Bool {
     and tally == server.gauge.tally
 }
 
-spec fn without_report(sent: [Message]) -> [Message] {
+pub spec fn without_report(sent: [Message]) -> [Message] {
   if sent.last() is some(:to_coordinator(:report(_, _))) { sent[..sent.size - 1] } else { sent }
 }
