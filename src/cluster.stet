@@ -9,6 +9,9 @@ import ./gauge { Capacity }
 import ./key { Key }
 import ./layout { Address, Layout, Place, growth_readdresses_only_the_next_bucket, place_in }
 import ./message { Change, Message, Node, Route, ToServer }
+import ./routing {
+  corrections_mend_the_mistake, corrections_never_overshoot, every_bucket_can_correct, hop,
+}
 import ./server { Server, handles, owns, without_report }
 
 pub type Cluster {
@@ -42,6 +45,11 @@ pub fn Cluster.begin(edit self, name: Str, key: Key, action: Action) -> Message 
 pub fn Cluster.deliver(edit self, message: Message) -> Reaction {
   proved require @admits(message)
   claim every key: Key { keeps_record(old self, message, self, key) }
+  claim if message is :to_server(address, body) {
+    identical(@coordinator, old @coordinator)
+      and routes(self, address, body, without_report(result.sent))
+  }
+
   claim every sent in result.sent { @admits(sent) }
   claim every earlier: Message {
     if (old self).admits(earlier) { @admits(earlier) }
@@ -63,6 +71,7 @@ pub fn Cluster.deliver(edit self, message: Message) -> Reaction {
         a_server_keeps_each_record(ready, address, body, without_report(sent), self, key)
       }
 
+      proof a_settled_server_routes(ready, address, body, without_report(sent), self)
       Reaction { sent }
     }
   }

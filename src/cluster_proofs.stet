@@ -1,4 +1,4 @@
-// Why each step of a server keeps every record.
+// Why each step of a server keeps the rules in cluster_rules.stet.
 part of cluster
 
 proof fn a_bucket_owns_what_its_layout_gives_it(layout: Layout, address: Address, key: Key) {
@@ -150,6 +150,31 @@ proof fn taking_keeps(
       a_bucket_owns_what_its_layout_gives_it(change.larger(), change.giver(), key)
       prove not parcel.records.has(key)
       prove whole.records.get(key) == kept.records.get(key)
+    }
+  }
+}
+
+proof fn a_settled_server_routes(
+  before: Cluster,
+  address: Address,
+  body: ToServer,
+  sent: [Message],
+  after: Cluster,
+) {
+  require is_server_step(before, address, body, sent, after)
+  claim routes(after, address, body, sent)
+
+  :request(request, route) = body else return
+  if before.coordinator.open_change is not none { return }
+
+  layout = before.coordinator.layout
+  only_the_keeper_owns(before, request.key, address)
+  prove keeps_step(before.coordinator, address, holding(before.servers, address))
+  if address < layout.bucket_count() {
+    every_bucket_can_correct(layout, address)
+    if route.known.bucket_count() <= layout.bucket_count() {
+      corrections_never_overshoot(layout, route.known, address)
+      corrections_mend_the_mistake(layout, route.known, request.key.hash)
     }
   }
 }

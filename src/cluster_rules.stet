@@ -126,6 +126,39 @@ spec fn carries_over(before: Bucket?, after: Bucket?, key: Key) -> Bool {
     and remembers(now, was)
 }
 
+// While no change is open, the key's own bucket answers a request, and any other server forwards it
+// by `hop`. If its correction began with no missing bucket, as a client's does, it ends with none,
+// and sends that key straight to its bucket.
+spec fn routes(after: Cluster, address: Address, body: ToServer, sent: [Message]) -> Bool {
+  :request(request, route) = body else return true
+  if after.coordinator.open_change is not none { return true }
+
+  layout = after.coordinator.layout
+  hash = request.key.hash
+  was_sound = route.known.bucket_count() <= layout.bucket_count()
+  if address != layout.address_of(hash) {
+    return sent is [:to_server(next, :request(forwarded, onward))]
+      and next == hop(layout, address, hash)
+      and forwarded == request
+      and not onward.path.is_empty()
+      and (not was_sound or onward.known.bucket_count() <= layout.bucket_count())
+  }
+
+  receipt = after.keeper(request.key)?.receipts.get(request.client) else return false
+  if receipt.serial > request.serial { return sent.is_empty() }  // The client has moved on.
+  sent is [:to_client(name, reply)]
+    and name == request.client
+    and reply.receipt == receipt
+    and receipt.serial == request.serial
+    and if reply.correction is some(correction) {
+      not was_sound
+        or (correction.bucket_count() <= layout.bucket_count()
+          and correction.address_of(hash) == address)
+    } else {
+      route.path.is_empty()
+    }
+}
+
 // Every key has a bucket, and no other server's bucket has its record.
 pub proof fn each_record_is_in_one_bucket(cluster: Cluster, key: Key, address: Address) {
   spec bucket = holding(cluster.servers, address).bucket

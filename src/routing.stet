@@ -42,8 +42,9 @@ pub spec fn known_after(so_far: Layout, place: Place?) -> Layout {
   if place is some(here) and is_in_some_layout(here) { corrected(so_far, here) } else { so_far }
 }
 
-// One step of a request, while every server is where `actual` puts it.
-spec fn hop(actual: Layout, from: Address, hash: Hash) -> Address {
+// One step of a request, while every server is where `actual` puts it. `Cluster.deliver` claims
+// that the servers take this step.
+pub spec fn hop(actual: Layout, from: Address, hash: Hash) -> Address {
   if from < actual.bucket_count() {
     next_stop(actual.place_of(from), hash)
   } else {
