@@ -5,7 +5,7 @@ part cluster_rules, cluster_proofs
 import ./bucket { Action, Bucket, Request, is_rejoined, is_served, remembers }
 import ./client { Answer, Client }
 import ./coordinator { Coordinator }
-import ./gauge { Capacity }
+import ./gauge { Capacity, Tally }
 import ./key { Key }
 import ./layout { Address, Layout, Place, growth_readdresses_only_the_next_bucket, place_in }
 import ./message { Change, Message, Node, Route, ToServer }
@@ -23,6 +23,15 @@ pub type Cluster {
 }
   claim @servers.size > 0 and every address, server in @servers { server.address == address }
   claim is_in_step(@coordinator, @servers)
+
+  // The coordinator never hears of more than a server has counted, or less than it thinks was
+  // noted.
+  claim every address: Address {
+    heard_from(@coordinator, address).is_within(counted_by(@servers, address))
+  }
+  claim every server in @servers {
+    server.noted().is_within(heard_from(@coordinator, server.address))
+  }
 
 // What a node did with one message.
 pub data Reaction { sent: List<Message> = [], answer: Answer? = none }
@@ -81,6 +90,10 @@ fn Cluster.add_spares_up_to(edit self, address: Address) {
   claim address < @servers.size and identical(self, Cluster { ..old self, servers: @servers })
   claim every other: Address {
     identical(holding(@servers, other), holding(old @servers, other))
+  }
+
+  claim every other: Address {
+    counted_by(@servers, other) == counted_by(old @servers, other)
   }
 
   claim every key: Key { identical(@keeper(key), (old self).keeper(key)) }

@@ -18,6 +18,14 @@ spec fn has_acted(servers: [Server], address: Address, change: Change) -> Bool {
   holding(servers, address).last_change >= change.number
 }
 
+spec fn counted_by(servers: [Server], address: Address) -> Tally {
+  if address < servers.size { servers[address].gauge.tally } else { Tally {} }
+}
+
+spec fn heard_from(coordinator: Coordinator, address: Address) -> Tally {
+  coordinator.heard.get(address) else Tally {}
+}
+
 // Every server is where the layout puts it, but for its part in the open change. The giver acts
 // first, and has the newest bucket as its parcel until the taker does.
 spec fn is_in_step(coordinator: Coordinator, servers: [Server]) -> Bool {
@@ -73,7 +81,9 @@ spec fn is_admitted(coordinator: Coordinator, servers: [Server], message: Messag
       and (open != change
         or (has_acted(servers, change.giver(), change)
           and holding(servers, change.giver()).parcel is none))
-    else => true
+    :to_coordinator(:report(address, tally)) => tally.is_within(counted_by(servers, address))
+    :to_server(address, :noted(tally)) => tally.is_within(heard_from(coordinator, address))
+    :to_server(_, :request(_, _)) | :to_client(_, _) => true
   }
 }
 
@@ -168,4 +178,32 @@ pub proof fn each_record_is_in_one_bucket(cluster: Cluster, key: Key, address: A
 
   every_key_has_a_keeper(cluster, key)
   only_the_keeper_owns(cluster, key, address)
+}
+
+// A server goes on reporting until the coordinator has heard exactly what it has counted.
+pub proof fn no_overflow_goes_unheard(cluster: Cluster, address: Address) {
+  require address < cluster.servers.size
+
+  spec server = cluster.servers[address]
+  claim if server.unanswered() is none {
+    heard_from(cluster.coordinator, address) == server.gauge.tally
+  }
+}
+
+// A new order or parcel finds its server as the change expects, with no parcel of its own. So the
+// cluster's claims don't rest on the checks that a server makes of these at run time.
+pub proof fn no_change_surprises_a_server(cluster: Cluster, address: Address, body: ToServer) {
+  require cluster.admits(:to_server(address, body))
+
+  spec server = holding(cluster.servers, address)
+  claim if body is :order(change) | :parcel(change, _) and change.number > server.last_change {
+    cluster.coordinator.open_change == change
+      and server.parcel is none
+      and server.bucket?.place == place_in(change.before(), address)
+      and if body is :parcel(_, parcel) {
+        parcel.place == place_in(change.larger(), change.smaller.bucket_count())
+      } else {
+        server.bucket is not none
+      }
+  }
 }

@@ -7,6 +7,10 @@ pub type Capacity = Int where it >= 1, "must be at least 1"
 // report says nothing new when it's repeated, and makes up for any that were lost.
 pub data Tally { overflows: Size = 0, underflows: Size = 0 }
 
+pub spec fn Tally.is_within(self, other: Tally) -> Bool {
+  @overflows <= other.overflows and @underflows <= other.underflows
+}
+
 pub type Gauge {
   pub readonly capacity: Capacity,
   // The bucket overflows when it has more records than this.

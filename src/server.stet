@@ -63,6 +63,8 @@ pub fn Server.receive(edit self, message: ToServer) -> List<Message> {
     }
   }
 
+  claim (old @gauge.tally).is_within(@gauge.tally)
+
   // It reports at once when its tally changes, and only takes that very tally as noted.
   claim if @gauge.tally != old @gauge.tally {
     result.last() is some(last) and is_report(last, self)

@@ -6,6 +6,8 @@ pub spec fn owns(bucket: Bucket?, key: Key) -> Bool {
   bucket is some(own) and own.place.owns(key.hash)
 }
 
+pub spec fn Server.noted(self) -> Tally { @memory.noted }
+
 pub spec fn handles(before: Server, message: ToServer, after: Server, sent: [Message]) -> Bool {
   match message {
     :request(request, route) => handles_request(before, request, route, after, sent)
