@@ -47,6 +47,31 @@ test "--trace adds the messages, and --quiet leaves only the state" with scenari
   })
 }
 
+test "each fault's option causes that fault and no other" with scenarios {
+  with_tool(() => {
+    for option, total in Map.of_pairs([
+      ("lose", "lost"),
+      ("repeat", "repeated"),
+      ("crash", "restarts"),
+    ]) {
+      output = run_command("--quiet --{option} 20", input: `put ann {1..20} x`).stdout
+      for each_total in ["lost", "repeated", "restarts"] {
+        expect output.contains("{each_total} 0") == (each_total != total)
+      }
+    }
+  })
+}
+
+test "the seed decides the run, and --trace shows what's lost" with scenarios {
+  input = `put ann {1..20} x`
+  with_tool(() => {
+    first = run_command("--trace --lose 20 --seed 1", input: input).stdout
+    expect first == run_command("--trace --lose 20 --seed 1", input: input).stdout
+    expect first != run_command("--trace --lose 20 --seed 2", input: input).stdout
+    expect first.contains(", lost {first.count(" (lost)\n")}, ")
+  })
+}
+
 test "a script's control characters aren't printed" with scenarios {
   with_tool(() => {
     output = run_command("--trace", input: "put a\u{1b}n k\u{1b}y v\u{1b}l").stdout

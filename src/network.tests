@@ -22,6 +22,17 @@ test "messages are lost and repeated" {
   expect arrivals(Faults { repeat: 100 }, 1).sorted() == List.filled_by(100, at => at / 2)
 }
 
+test "a message takes at most 5 ticks, but a repeat may come hundreds later" {
+  var network = Network(Faults { repeat: 100 }, 1), ticks = List<Int>()
+  for _ in 0..50 {
+    _ = network.send(:coordinator, :to_server(0, :noted(Tally {})))
+  }
+
+  while network.next() is not none { ticks.push(network.now) }
+  expect ticks[0] >= 1 and ticks[49] <= 5
+  expect 400 < ticks[99] <= 500
+}
+
 test "the seed decides what happens" {
   faults = Faults { lose: 30, repeat: 30 }
   expect arrivals(faults, 1) == arrivals(faults, 1)

@@ -13,6 +13,7 @@ test "a line may have several commands" {
   put = Batch { keys: :one("motto"), action: :put("we are #1") }
   expect parse_line(" put ann motto we  are #1 ;restart server 3; restart client bob")
     == :commands([:ask("ann", put), :restart(:server(3)), :restart(:client("bob"))])
+  expect parse_line("restart coordinator") == :commands([:restart(:coordinator)])
   expect parse_line("show ") == :show
   expect parse_line(each("", " \t", "# get; put")) is none
 }

@@ -88,6 +88,20 @@ test "a client that restarts goes on with its work" {
   expect simulation.found_by("restart client ann; get ann a") == ["x"]
 }
 
+test "a node that's down can't go down again" {
+  var simulation = Simulation(4, Faults {}, 1)
+  expect simulation.play("restart coordinator; restart coordinator")
+    is [:went_down(:coordinator), :came_up(:coordinator)]
+}
+
+test "it doesn't give up while splits are still being made" {
+  var simulation = Simulation(1, Faults { lose: 88 }, 1), last_answer = 0
+  line = List.filled_by(60, number => "put client{number} {number} x").join("; ")
+  some(:commands(commands)) = script.parse_line(line) else panic("that line has no commands")
+  simulation.run(commands, (tick, news) => if news is :answered(_) { last_answer = tick })
+  expect simulation.network.now - last_answer > patience
+}
+
 test "it gives up if nothing gets through" {
   var simulation = Simulation(4, each(Faults { lose: 100 }, Faults { crash: 100 }), 1)
   expect simulation.play("get ann a") fails Stalled {}

@@ -23,6 +23,7 @@ expect_lines 51000 ' idle get .* found "a"'
 expect_lines 50000 ' idle get .* found "b"'
 expect_lines 99001 ' idle get .* found nothing'
 expect_lines 1 '^1,000 records in '
+expect_lines 1 '^messages [0-9]+, lost [1-9][0-9]*, repeated [1-9][0-9]*, restarts [1-9][0-9]*$'
 
 # While it grew, each overflow had one split, however often it was reported.
 sed '/^> delete/q' out > growth
