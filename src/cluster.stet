@@ -24,11 +24,11 @@ pub type Cluster {
   claim @servers.size > 0 and every address, server in @servers { server.address == address }
   claim is_in_step(@coordinator, @servers)
 
-  // The coordinator never hears of more than a server has counted, or less than it thinks was
-  // noted.
+  // The coordinator has heard no more than each server has counted, and all that it has noted.
   claim every address: Address {
     heard_from(@coordinator, address).is_within(counted_by(@servers, address))
   }
+
   claim every server in @servers {
     server.noted().is_within(heard_from(@coordinator, server.address))
   }
@@ -52,6 +52,7 @@ pub fn Cluster.begin(edit self, name: Str, key: Key, action: Action) -> Message 
 }
 
 pub fn Cluster.deliver(edit self, message: Message) -> Reaction {
+  // Any message that a node has ever sent will do. cluster_rules.stet defines these terms.
   proved require @admits(message)
   claim every key: Key { keeps_record(old self, message, self, key) }
   claim if message is :to_server(address, body) {

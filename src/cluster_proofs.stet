@@ -14,13 +14,12 @@ proof fn a_change_readdresses_from_giver_to_taker(change: Change, key: Key) {
   claim from == to or (from == change.giver() and to == change.taker())
   claim if change.kind == :split { from != change.taker() } else { to != change.giver() }
 
+  // A rejoin is the same step of the rotation, taken backward.
   growth_readdresses_only_the_next_bucket(change.smaller, key.hash)
 }
 
 proof fn only_the_keeper_owns(cluster: Cluster, key: Key, address: Address) {
   claim owns(holding(cluster.servers, address).bucket, key) == (cluster.home(key) == address)
-
-  prove keeps_step(cluster.coordinator, address, holding(cluster.servers, address))
 
   if cluster.coordinator.open_change is some(change) {
     a_change_readdresses_from_giver_to_taker(change, key)
