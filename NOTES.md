@@ -19,6 +19,8 @@
 
 ## Other rules
 - A bucket never refuses a record. `--capacity` only decides when it overflows.
+- A bucket's room starts at the capacity, and each time that it's outgrown, grows by as much again. A
+  split or a rejoin resets it to as few buckets' worth as will hold the records, and at least one.
 - A bucket underflows when a delete or a rejoin leaves it a quarter full or less. It doesn't again
   until it has been more than half full, or has split or rejoined.
 - A rejoin that leaves more than twice the capacity in a bucket is an overflow.
@@ -26,6 +28,7 @@
   each cancel if neither has begun, and an underflow is dropped if the rejoins that are owed would
   leave only one bucket. So the number of buckets only roughly follows the records, and after a
   burst of deletes they can average about four times their capacity.
+- Overflows and underflows that come in one report cancel first, whichever happened first.
 - A server with no bucket is a spare. It forwards every request to bucket 0, and the correction then
   shrinks the client's layout. A client that believes in too many buckets isn't told until then.
 - A correction has only what the servers on the path knew, so the client may still be behind.

@@ -35,38 +35,71 @@ run. It exits with 2 for a mistake in either, and with 1 if so much fails that n
 
 ## What's proved
 
-These hold for every layout and hash, and for any message that one node is given.
+### Of the whole cluster
 
-- **Reaching a record.** While no split or rejoin is under way, the forwarding rule takes a client
-  that has missed splits to the right bucket within two forwards, and any client at all within
-  three. A correction that's made then names no missing bucket, and sends that key straight there.
-- **The rotation.** The coordinator only orders the next bucket in the rotation to split, or the
-  newest to rejoin, and not until it has heard that the last change is done.
-- **Repeated reports.** A report that the coordinator has heard before starts no split and adds none
-  to those owed. It never orders more splits than the servers have reported overflows.
-- **Splits and rejoins.** A split moves exactly the records whose address changes. A rejoin keeps
-  the records of both halves. A bucket only ever holds keys that its own address and level own.
-- **Other repeats.** A bucket isn't changed by a request that it has served, or that was served by a
-  bucket that it split from or took back. A server isn't changed by an order or a parcel of records
-  that it has had before.
-- **Clients.** A reply only changes what a client believes if it answers the client's open request,
-  and then only to the correction that it carries.
+These hold at every step of every run, whatever is lost, repeated, reordered or restarted. The proofs
+let any message that was ever sent arrive at any time, and the simulation is proved to deliver no
+others.
+
+- **No record is lost or doubled.** Each key belongs to exactly one bucket, which during a split or a
+  rejoin may be on its way between two servers. No other bucket serves the key or has its record,
+  though the giver keeps a copy of what it sent until that's acknowledged. The record only changes
+  when a request for that key is served.
+- **A request takes effect at most once.** A key's bucket remembers what has been served through
+  every split and rejoin, and a copy of such a request changes no record.
+- **Reaching a record.** While no split or rejoin is open, the key's bucket answers a request, unless
+  it has served a later one from that client, and every other server forwards it. That takes at most
+  two forwards for a client that has missed splits, and three for any client at all. A request that
+  was forwarded gets a correction. If no change was open on its whole way, that names no missing
+  bucket, and sends that key straight there.
+- **The rotation.** Every server's bucket is where the coordinator's two numbers put it, but for the
+  one change that's open. That splits the next bucket in the rotation, or rejoins the newest.
+- **Reports.** The coordinator never hears of more overflows or underflows than a server has counted,
+  and the server has a report to repeat until it has heard of them all.
+
+### Of each node, for any message
+
+- **Splits and rejoins.** A split moves exactly the records whose address changes. The giver keeps
+  the rest, and sends that very parcel for each copy of the order until it's acknowledged. The taker
+  keeps all of it. A rejoin keeps the records of both halves. An order or a parcel that a server has
+  had before doesn't change it.
+- **Counting.** A server counts an overflow or an underflow exactly when its records call for one, by
+  the rules in NOTES.md, and reports it at once. No repeated message counts as either.
+- **Earning a split.** Each overflow that's new to the coordinator earns one split, unless it and an
+  underflow cancel. A report that it has heard before earns nothing. What's owed is ordered as soon as
+  the last change is done, and there are never more splits than overflows, or rejoins than underflows.
+- **Serving.** A new request finds what was stored, and changes its own record and no other. A server
+  only holds a request back while its parcel is unacknowledged, and then forwards it, unless a restart
+  has lost it.
+- **Clients.** A client sends each request, and each retry, where its two numbers say, and never
+  reuses a serial. Only a restart or the answer to its open request changes those numbers, and it
+  always takes that answer's correction.
+
+### Where the proofs stop
+
+They say what a step does if it returns, so they don't rule out a panic, such as at the split that
+would make 2^32 buckets. Working out a correction is proved not to panic. A server checks at run time
+that each new order or parcel finds it where the change expects, and it's proved that each one does.
+Each step is taken to be saved whole, as NOTES.md says. Nothing is proved about progress.
 
 ## What's only tested
 
-That the nodes together keep these rules is tested, not proved: that servers apply the forwarding
-rule, that no record is lost or doubled on its way between them, that each request takes effect
-once, and that all work finishes once the faults stop. src/cluster.tests runs several clients at
-once against an adversary that loses, reorders and replays messages and restarts nodes, and compares
-every bucket with a plain model after each delivery. When a bucket counts as too full or too empty,
-the simulated network, reading scripts and the output are tested too, and test/run.sh takes 100,000
-records through every kind of fault.
+- That all work finishes once the faults stop, including requests that meet an open change, and that
+  the simulation passes on what each node sends and wakes it to try again.
+- That what a client is told is what its own request found, from end to end, and so that no new
+  request is taken for a repeat.
+- The network's delays and faults, hashing a key, reading scripts, the options and the output.
 
-It's checked at run time that a bucket is where the coordinator thinks when it splits or takes
-another back.
+src/model.tests is a plain archive that does its own addressing, and its own counting of overflows
+and underflows. src/cluster.tests runs several clients at once against an adversary that loses,
+reorders and replays messages and restarts nodes, and compares the buckets and the counts with that
+model after each delivery. src/simulation.tests has it predict each split and rejoin under faults.
+test/run.sh takes 100,000 records through every kind of fault, and test/splits.sh checks the splits
+for 20,000 against a model of its own.
 
 ## The code
 
 The nodes' rules are in src/server.stet, src/client.stet and src/coordinator.stet, and
 src/message.stet has the protocol. They rest on the arithmetic in src/layout.stet and
 src/routing.stet, and know nothing of the simulation.
+src/server_rules.stet and src/cluster_rules.stet state what's proved of a server and of the cluster.
