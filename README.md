@@ -37,25 +37,25 @@ run. It exits with 2 for a mistake in either, and with 1 if so much fails that n
 
 ### Of the whole cluster
 
-These hold at every step of every run, whatever is lost, repeated, reordered or restarted. The proofs
-let any message that was ever sent arrive at any time, and the simulation is proved to deliver no
-others.
+These hold at every step of every run, whatever is lost, repeated, reordered or restarted. The
+proofs let any message that was ever sent arrive at any time, and the simulation is proved to
+deliver no others.
 
-- **No record is lost or doubled.** Each key belongs to exactly one bucket, which during a split or a
-  rejoin may be on its way between two servers. No other bucket serves the key or has its record,
+- **No record is lost or doubled.** Each key belongs to exactly one bucket, which during a split or
+  a rejoin may be on its way between two servers. No other bucket serves the key or has its record,
   though the giver keeps a copy of what it sent until that's acknowledged. The record only changes
   when a request for that key is served.
 - **A request takes effect at most once.** A key's bucket remembers what has been served through
   every split and rejoin, and a copy of such a request changes no record.
-- **Reaching a record.** While no split or rejoin is open, the key's bucket answers a request, unless
-  it has served a later one from that client, and every other server forwards it. That takes at most
-  two forwards for a client that has missed splits, and three for any client at all. A request that
-  was forwarded gets a correction. If no change was open on its whole way, that names no missing
-  bucket, and sends that key straight there.
+- **Reaching a record.** While no split or rejoin is open, the key's bucket answers a request,
+  unless it has served a later one from that client, and every other server forwards it. That takes
+  at most two forwards for a client that has missed splits, and three for any client at all. A
+  request that was forwarded gets a correction. If no change was open on its whole way, that names
+  no missing bucket, and sends that key straight there.
 - **The rotation.** Every server's bucket is where the coordinator's two numbers put it, but for the
   one change that's open. That splits the next bucket in the rotation, or rejoins the newest.
-- **Reports.** The coordinator never hears of more overflows or underflows than a server has counted,
-  and the server has a report to repeat until it has heard of them all.
+- **Reports.** The coordinator never hears of more overflows or underflows than a server has
+  counted, and until it has heard of them all, that server has a report to repeat.
 
 ### Of each node, for any message
 
@@ -63,14 +63,16 @@ others.
   the rest, and sends that very parcel for each copy of the order until it's acknowledged. The taker
   keeps all of it. A rejoin keeps the records of both halves. An order or a parcel that a server has
   had before doesn't change it.
-- **Counting.** A server counts an overflow or an underflow exactly when its records call for one, by
-  the rules in NOTES.md, and reports it at once. No repeated message counts as either.
+- **Counting.** A server counts an overflow or an underflow exactly when its records call for one,
+  by the rules in NOTES.md, and reports it at once. A request or a parcel that has taken effect
+  never counts again.
 - **Earning a split.** Each overflow that's new to the coordinator earns one split, unless it and an
-  underflow cancel. A report that it has heard before earns nothing. What's owed is ordered as soon as
-  the last change is done, and there are never more splits than overflows, or rejoins than underflows.
-- **Serving.** A new request finds what was stored, and changes its own record and no other. A server
-  only holds a request back while its parcel is unacknowledged, and then forwards it, unless a restart
-  has lost it.
+  underflow cancel. A report that it has heard before earns nothing. What's owed is ordered as soon
+  as the last change is done, and there are never more splits than overflows, or rejoins than
+  underflows.
+- **Serving.** A new request finds what was stored, and changes its own record and no other. A
+  server only holds a request back while its parcel is unacknowledged, and then forwards it, unless
+  a restart has lost it.
 - **Clients.** A client sends each request, and each retry, where its two numbers say, and never
   reuses a serial. Only a restart or the answer to its open request changes those numbers, and it
   always takes that answer's correction.
@@ -78,9 +80,10 @@ others.
 ### Where the proofs stop
 
 They say what a step does if it returns, so they don't rule out a panic, such as at the split that
-would make 2^32 buckets. Working out a correction is proved not to panic. A server checks at run time
-that each new order or parcel finds it where the change expects, and it's proved that each one does.
-Each step is taken to be saved whole, as NOTES.md says. Nothing is proved about progress.
+would make 2^32 buckets. Working out a correction is proved not to panic, for any bucket of any
+layout. A server checks at run time that each new order or parcel finds it where the change expects,
+and it's proved that each one does. Each step is taken to be saved whole, as NOTES.md says. Nothing
+is proved about progress.
 
 ## What's only tested
 
@@ -101,5 +104,5 @@ for 20,000 against a model of its own.
 
 The nodes' rules are in src/server.stet, src/client.stet and src/coordinator.stet, and
 src/message.stet has the protocol. They rest on the arithmetic in src/layout.stet and
-src/routing.stet, and know nothing of the simulation.
-src/server_rules.stet and src/cluster_rules.stet state what's proved of a server and of the cluster.
+src/routing.stet, and know nothing of the simulation. src/server_rules.stet and
+src/cluster_rules.stet state what's proved of a server and of the cluster.
