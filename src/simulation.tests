@@ -113,3 +113,12 @@ test "deletes that outrun the rejoins don't fold the archive too far" {
   _ = simulation.play(`delete ann k{1..900}; delete bob k{901..1800}`)
   expect 50 <= simulation.cluster.coordinator.layout.bucket_count() <= 400
 }
+
+// Keys that end in 0 leave every odd bucket empty, so thin rejoins alternate with crowded ones.
+test "a few keys that come and go don't fold a full archive" {
+  var simulation = Simulation(1, Faults {}, 1)
+  _ = simulation.play(`put ann {1..200}0 x`)
+  round = [1, 3, 5, 7].map(key => "put client{key} {key} x; delete client{key} {key}").join("; ")
+  _ = simulation.play(List.filled(200, round).join("; "))
+  expect simulation.cluster.coordinator.layout.bucket_count() >= 100
+}
