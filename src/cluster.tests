@@ -71,7 +71,12 @@ fn Trial.deliver(edit self, message: Message) -> Answer? {
     @model.split()
   }
 
-  if buckets.size < buckets_before { @model.rejoin() }
+  // The archive never folds on past a rejoin that crowded a bucket.
+  if buckets.size < buckets_before {
+    expect not @model.has_folded_too_far
+    @model.rejoin()
+  }
+
   expect buckets.size == @model.buckets()
 
   // Every record is in one place, which is its home.
@@ -140,6 +145,7 @@ fn Trial.settle(edit self) -> Answer? {
 
   expect @nodes().all(node => @cluster.unanswered(node) is none)
   expect @buckets().size == @cluster.coordinator.layout.bucket_count()
+  expect not @model.has_folded_too_far
   last
 }
 

@@ -59,6 +59,9 @@ pub fn Coordinator.receive(edit self, message: ToCoordinator) -> List<Message> {
     == old @rejoins + if is_free and @wanted < (old @layout).bucket_count() { 1 } else { 0 }
   claim if is_free and @layout == old @layout { @open_change is none }
 
+  // The archive never shrinks while an overflow is waiting for its split.
+  claim if @rejoins != old @rejoins { @splits == @heard.values().sum(tally => tally.overflows) }
+
   // It remembers the highest totals that each server has reported, and no more.
   claim every server: Address {
     if message is :report(address, tally) and address == server {

@@ -22,6 +22,8 @@ pub type Model {
   pub readonly underflows: Int = 0,
   pub readonly splits: Int = 0,
   pub readonly rejoins: Int = 0,
+  // Whether the latest change was a rejoin that overflowed.
+  pub readonly has_folded_too_far: Bool = false,
 }
 
 pub fn Model.new(capacity: Int) -> Model { Model { capacity, watches: [Watch { room: capacity }] } }
@@ -48,6 +50,7 @@ pub fn Model.split(edit self) {
   newest = @buckets()
   @watches.push(Watch { room: 0 })
   for address in [home(newest, newest), newest] { @watch_afresh(address) }
+  @has_folded_too_far = false
   @splits += 1
 }
 
@@ -56,7 +59,8 @@ pub fn Model.rejoin(edit self) {
   address = home(@buckets(), @buckets())
   @watch_afresh(address)
   @check_underflow(address)
-  if @size_of(address) > 2 * @capacity { @overflows += 1 }
+  @has_folded_too_far = @size_of(address) > 2 * @capacity
+  if @has_folded_too_far { @overflows += 1 }
   @rejoins += 1
 }
 
