@@ -23,12 +23,11 @@
   split or a rejoin resets it to as few buckets' worth as will hold the records, and at least one.
 - A bucket underflows when a delete or a rejoin leaves it a quarter full or less. It doesn't again
   until it has been more than half full, or has split or rejoined.
-- A rejoin that leaves more than twice the capacity in a bucket is an overflow.
-- Each overflow earns one split, and each underflow one rejoin, of whichever bucket is due. One of
-  each cancel if neither has begun, and an underflow is dropped if the rejoins that are owed would
-  leave only one bucket. So the number of buckets only roughly follows the records, and after a
-  burst of deletes they can average about four times their capacity.
-- Overflows and underflows that come in one report cancel first, whichever happened first.
+- A rejoin is an overflow if it leaves a bucket with more than twice the capacity, and more than four
+  records. The next change then splits that bucket again.
+- Each overflow earns one split, and each underflow one rejoin, of whichever bucket is due. Splits go
+  first. An underflow is dropped if the changes that are owed would leave only one bucket.
+- If a bucket overflows while it's taking a rejoin, all but one of the rejoins still owed are dropped.
 - A server with no bucket is a spare. It forwards every request to bucket 0, and the correction then
   shrinks the client's layout. A client that believes in too many buckets isn't told until then.
 - A correction has only what the servers on the path knew, so the client may still be behind.

@@ -66,10 +66,11 @@ deliver no others.
 - **Counting.** A server counts an overflow or an underflow exactly when its records call for one,
   by the rules in NOTES.md, and reports it at once. A request or a parcel that has taken effect
   never counts again.
-- **Earning a split.** Each overflow that's new to the coordinator earns one split, unless it and an
-  underflow cancel. A report that it has heard before earns nothing. What's owed is ordered as soon
-  as the last change is done, and there are never more splits than overflows, or rejoins than
-  underflows.
+- **Earning a split.** Each overflow that's new to the coordinator earns exactly one split, and a
+  report that it has heard before earns nothing. What's owed is ordered as soon as the last change
+  is done. There are never more rejoins than underflows, and none begins while a split is owed.
+- **Folding too far.** A taker's acknowledgement has its counts, the giver passes them on, and the
+  coordinator hears them before it begins another change.
 - **Serving.** A new request finds what was stored, and changes its own record and no other. A
   server only holds a request back while its parcel is unacknowledged, and then forwards it, unless
   a restart has lost it.
@@ -91,6 +92,7 @@ is proved about progress.
   the simulation passes on what each node sends and wakes it to try again.
 - That what a client is told is what its own request found, from end to end, and so that no new
   request is taken for a repeat.
+- That, from end to end, a rejoin that overflows is undone before any other rejoin.
 - The network's delays and faults, hashing a key, reading scripts, the options and the output.
 
 src/model.tests is a plain archive that does its own addressing, and its own counting of overflows

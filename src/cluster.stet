@@ -33,6 +33,8 @@ pub type Cluster {
     server.noted().is_within(heard_from(@coordinator, server.address))
   }
 
+  claim if @coordinator.open_change is some(change) { relays_truly(@servers, change) }
+
 // What a node did with one message.
 pub data Reaction { sent: List<Message> = [], answer: Answer? = none }
 

@@ -184,6 +184,17 @@ test "the rules hold whatever is lost, repeated, reordered or restarted" (
   }
 }
 
+// The adversary's own keys are too few to crowd a bucket often.
+test "the rules hold while the archive shrinks toward records that are bunched together" (
+  seed: Int,
+) {
+  set_time_limit(120s)
+  var trial = Trial(1, seed)
+  for number in 0..10 { _ = trial.ask("ann", "{100 + 4 * number}", :put("x")) }
+  for step in 0..1000 { trial.take_any_step(is_growing: step / 100 % 2 == 0) }
+  _ = trial.settle()
+}
+
 test "delivering every message again, in any order, changes nothing" (seed: Int) {
   var trial = Trial(2, seed)
   for number in 0..12 { _ = trial.ask("ann", "{number}", :put("x")) }

@@ -56,6 +56,13 @@ spec fn keeps_step(coordinator: Coordinator, address: Address, server: Holding) 
   }
 }
 
+// A giver that's done passes on no more than its taker has counted.
+spec fn relays_truly(servers: [Server], change: Change) -> Bool {
+  giver = servers.get(change.giver()) else return true
+  is_done = giver.last_change == change.number and giver.parcel is none
+  not is_done or giver.takers_tally.is_within(counted_by(servers, change.taker()))
+}
+
 // This is true of each message that a node sends, and stays true for good. So the network may
 // deliver any of them, at any time and however often.
 pub spec fn Cluster.admits(self, message: Message) -> Bool {
@@ -74,13 +81,15 @@ spec fn is_admitted(coordinator: Coordinator, servers: [Server], message: Messag
         or (open == change
           and holding(servers, change.giver()).parcel is some(kept)
           and identical(kept, parcel)))
-    :to_server(address, :received(change)) => was_ordered(coordinator, change)
+    :to_server(address, :received(change, tally)) => was_ordered(coordinator, change)
       and address == change.giver()
+      and tally.is_within(counted_by(servers, change.taker()))
       and (open != change or has_acted(servers, change.taker(), change))
-    :to_coordinator(:done(change)) => was_ordered(coordinator, change)
+    :to_coordinator(:done(change, tally)) => was_ordered(coordinator, change)
       and (open != change
         or (has_acted(servers, change.giver(), change)
-          and holding(servers, change.giver()).parcel is none))
+          and holding(servers, change.giver()).parcel is none
+          and tally.is_within(counted_by(servers, change.taker()))))
     :to_coordinator(:report(address, tally)) => tally.is_within(counted_by(servers, address))
     :to_server(address, :noted(tally)) => tally.is_within(heard_from(coordinator, address))
     :to_server(_, :request(_, _)) | :to_client(_, _) => true

@@ -47,14 +47,16 @@ fn handover_line(change: Change, keys: [Key]) -> Text {
 fn message_line(from: Node, message: Message) -> Text {
   words = match message {
     :to_coordinator(:report(_, tally)) => "report {tally_words(tally)}"
-    :to_coordinator(:done(change)) => "done with {change_name(change)}"
+    :to_coordinator(:done(change, tally)) =>
+      "done with {change_name(change)}, whose taker has had {tally_words(tally)}"
     :to_server(_, :request(request, _)) =>
       "{request.client}'s request {request.serial}, {request_words(request)}"
     :to_server(_, :noted(tally)) => "noted {tally_words(tally)}"
     :to_server(_, :order(change)) => "order {change_name(change)}"
     :to_server(_, :parcel(change, parcel)) =>
       "{parcel.records.size.with_noun("record", "records")} for {change_name(change)}"
-    :to_server(_, :received(change)) => "received the records for {change_name(change)}"
+    :to_server(_, :received(change, tally)) =>
+      "received the records for {change_name(change)}, and has had {tally_words(tally)}"
     :to_client(_, reply) => "reply {reply.receipt.serial}, {found_words(reply.receipt.found)}"
   }
 

@@ -54,13 +54,15 @@ pub fn Gauge.note_split(edit self, records: Size) {
 }
 
 // A bucket that's still nearly empty asks for another rejoin, so an emptied archive folds up. One
-// that's crowded overflows, which cancels a rejoin that's still owed, so it doesn't fold too far.
+// that's crowded overflows, which splits it again, so the archive doesn't fold too far.
 pub fn Gauge.note_rejoin(edit self, records: Size) {
   claim follows_rejoin(old self, records, self)
 
   @note_split(records)
   @note_delete(records)
-  if records - @capacity > @capacity { @tally.overflows += 1 }
+
+  // A few records meet by chance even in a sparse archive, and mustn't stop it from shrinking.
+  if records - @capacity > @capacity and records > 4 { @tally.overflows += 1 }
 }
 
 // How a gauge has to follow its bucket, which now `has` that many records. The server's claims use
@@ -81,7 +83,7 @@ pub spec fn follows_split(before: Gauge, has: Int, after: Gauge) -> Bool {
 
 pub spec fn follows_rejoin(before: Gauge, has: Int, after: Gauge) -> Bool {
   underflows = 4 * has <= before.capacity
-  counts(before, has > 2 * before.capacity, underflows, after)
+  counts(before, has > max(2 * before.capacity, 4), underflows, after)
     and just_fits(after, has)
     and after.has_underflowed == underflows
 }

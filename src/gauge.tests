@@ -48,3 +48,11 @@ test "a rejoin overflows if it leaves more than two buckets' worth" {
   gauge.note_rejoin(9)
   expect gauge.tally == Tally { overflows: 1 }
 }
+
+test "a rejoin of four records doesn't overflow, however small the capacity" {
+  var gauge = Gauge(1)
+  gauge.note_rejoin(4)
+  expect gauge.tally == Tally {}
+  gauge.note_rejoin(5)
+  expect gauge.tally == Tally { overflows: 1 }
+}

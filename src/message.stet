@@ -2,7 +2,8 @@
 //
 // A split or a rejoin takes four messages: the coordinator's order to the giver, the giver's parcel
 // of records to the taker, the taker's `received`, and the giver's `done`. The coordinator repeats
-// its order until it hears `done`, and that makes up for the loss of any of the four.
+// its order until it hears `done`, and that makes up for the loss of any of the four. The last two
+// carry the taker's tally, so the coordinator learns what a change did before it begins the next.
 import ./bucket { Bucket, Receipt, Request }
 import ./gauge { Tally }
 import ./layout { Address, Layout, one_bucket }
@@ -14,14 +15,14 @@ pub type Message =
   | to_server(Address, ToServer)
   | to_client(Text, Reply)
 
-pub type ToCoordinator = report(Address, Tally) | done(Change)
+pub type ToCoordinator = report(Address, Tally) | done(Change, Tally)
 
 pub type ToServer =
   | request(Request, Route)
   | noted(Tally)
   | order(Change)
   | parcel(Change, Bucket)
-  | received(Change)
+  | received(Change, Tally)
 
 // The servers that a request has been to, and the most that they knew of the layout.
 pub data Route { path: List<Address> = [], known: Layout = one_bucket }

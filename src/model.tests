@@ -59,7 +59,7 @@ pub fn Model.rejoin(edit self) {
   address = home(@buckets(), @buckets())
   @watch_afresh(address)
   @check_underflow(address)
-  @has_folded_too_far = @size_of(address) > 2 * @capacity
+  @has_folded_too_far = @size_of(address) > max(2 * @capacity, 4)
   if @has_folded_too_far { @overflows += 1 }
   @rejoins += 1
 }

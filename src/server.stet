@@ -16,6 +16,8 @@ pub type Server {
   pub readonly parcel: Bucket? = none,
   // The number of the latest change that it has had a part in.
   pub readonly last_change: Int = 0,
+  // What came with the acknowledgement of its latest parcel. Each copy of `done` passes it on.
+  pub readonly takers_tally: Tally = Tally {},
   pub readonly gauge: Gauge,
   memory: Memory = Memory {},
 }
@@ -85,7 +87,7 @@ pub fn Server.receive(edit self, message: ToServer) -> List<Message> {
 
   // Records that were given up are only dropped when this change's taker says that it has them.
   claim if old @parcel is not none and not identical(@parcel, old @parcel) {
-    message is :received(change) and change.number == old @last_change
+    message is :received(change, _) and change.number == old @last_change
   }
 
   tally = @gauge.tally
@@ -94,7 +96,7 @@ pub fn Server.receive(edit self, message: ToServer) -> List<Message> {
     :noted(noted) => @remember_noted(noted)
     :order(change) => @give(change)
     :parcel(change, parcel) => @accept(change, parcel)
-    :received(change) => @finish(change)
+    :received(change, takers_tally) => @finish(change, takers_tally)
   }
 
   if @gauge.tally != tally { sent.push(@report()) }
@@ -166,7 +168,7 @@ fn Server.give(edit self, change: Change) -> List<Message> {
     }
   }
 
-  parcel = @parcel else return [:to_coordinator(:done(change))]
+  parcel = @parcel else return [:to_coordinator(:done(change, @takers_tally))]
   [:to_server(change.taker(), :parcel(change, parcel))]
 }
 
@@ -190,16 +192,17 @@ fn Server.accept(edit self, change: Change, parcel: Bucket) -> List<Message> {
     }
   }
 
-  [:to_server(change.giver(), :received(change))]
+  [:to_server(change.giver(), :received(change, @gauge.tally))]
 }
 
-fn Server.finish(edit self, change: Change) -> List<Message> {
-  claim handles_received(old self, change, self, result) and @gauge == old @gauge
+fn Server.finish(edit self, change: Change, takers_tally: Tally) -> List<Message> {
+  claim handles_received(old self, change, takers_tally, self, result) and @gauge == old @gauge
 
   if change.number != @last_change { return [] }
   @parcel = none
+  @takers_tally = takers_tally
 
-  var sent: List<Message> = [:to_coordinator(:done(change))]
+  var sent: List<Message> = [:to_coordinator(:done(change, @takers_tally))]
   for (request, route) in replace(edit @memory.held, []) {
     sent.append(@serve_or_forward(request, route))
   }

@@ -49,8 +49,12 @@ test "a repeated order gets the same parcel, even after a restart, and then `don
   parcel = server.parcel_for(first_split)
   server.restart()
   expect server.parcel_for(first_split) == parcel
-  expect server.receive(:received(first_split)) == [:to_coordinator(:done(first_split))]
-  expect server.receive(:order(first_split)) == [:to_coordinator(:done(first_split))]
+
+  tally = Tally { underflows: 5 }
+  done = Message.to_coordinator(:done(first_split, tally))
+  expect server.receive(:received(first_split, tally)) == [done]
+  server.restart()
+  expect server.receive(:order(first_split)) == [done]
   expect server.bucket?.place == Place { address: 0, level: 1 }
 }
 
@@ -58,7 +62,7 @@ test "a request for a record that's on its way waits, and then follows it" {
   var server = overflowed()
   _ = server.parcel_for(first_split)
   expect server.receive(put(4, "3")).is_empty()
-  expect server.receive(:received(first_split)).map(sent => sent.recipient())
+  expect server.receive(:received(first_split, Tally {})).map(sent => sent.recipient())
     == [:coordinator, :server(1)]
 }
 
@@ -66,9 +70,9 @@ test "a late parcel doesn't bring back a bucket that has rejoined" {
   var giver = overflowed(), taker = Server(1, 2)
   parcel = giver.parcel_for(first_split)
   _ = taker.receive(parcel)
-  _ = giver.receive(:received(first_split))
+  _ = giver.receive(:received(first_split, Tally {}))
   _ = giver.receive(taker.parcel_for(first_rejoin))
-  _ = taker.receive(:received(first_rejoin))
+  _ = taker.receive(:received(first_rejoin, Tally {}))
 
   _ = taker.receive(parcel)
   expect taker.bucket is none and giver.bucket?.records.size == 3

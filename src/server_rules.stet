@@ -14,7 +14,7 @@ pub spec fn handles(before: Server, message: ToServer, after: Server, sent: [Mes
     :noted(_) => identical(after, Server { ..before, memory: after.memory }) and sent.is_empty()
     :order(change) => handles_order(before, change, after, sent)
     :parcel(change, parcel) => handles_parcel(before, change, parcel, after, sent)
-    :received(change) => handles_received(before, change, after, sent)
+    :received(change, tally) => handles_received(before, change, tally, after, sent)
   }
 }
 
@@ -27,7 +27,9 @@ spec fn handles_request(
   after: Server,
   sent: [Message],
 ) -> Bool {
-  if not identical(after.parcel, before.parcel) or after.last_change != before.last_change {
+  if not identical(after.parcel, before.parcel)
+      or after.last_change != before.last_change
+      or after.takers_tally != before.takers_tally {
     return false
   }
 
@@ -95,7 +97,9 @@ spec fn handles_order(before: Server, change: Change, after: Server, sent: [Mess
       and about == change
       and identical(contents, parcel)
   } else {
-    sent is [:to_coordinator(:done(about))] and about == change
+    sent is [:to_coordinator(:done(about, tally))]
+      and about == change
+      and tally == after.takers_tally
   }
 }
 
@@ -117,9 +121,10 @@ spec fn handles_parcel(
   after: Server,
   sent: [Message],
 ) -> Bool {
-  sent is [:to_server(address, :received(about))]
+  sent is [:to_server(address, :received(about, tally))]
     and address == change.giver()
     and about == change
+    and tally == after.gauge.tally
     and if change.number > before.last_change {
       has_taken(before, change, parcel, after)
     } else {
@@ -138,15 +143,22 @@ spec fn has_taken(before: Server, change: Change, parcel: Bucket, after: Server)
 }
 
 // Once the taker has the parcel, the giver drops it, says so, and forwards each request it held.
-spec fn handles_received(before: Server, change: Change, after: Server, sent: [Message]) -> Bool {
+spec fn handles_received(
+  before: Server,
+  change: Change,
+  tally: Tally,
+  after: Server,
+  sent: [Message],
+) -> Bool {
   if change.number != before.last_change { return identical(after, before) and sent.is_empty() }
 
   held = before.memory.held
   after.parcel is none
     and after.last_change == before.last_change
     and identical(after.bucket, before.bucket)
+    and after.takers_tally == tally
     and sent.size == 1 + held.size
-    and sent[0] == :to_coordinator(:done(change))
+    and sent[0] == :to_coordinator(:done(change, tally))
     and every at, (request, route) in held { is_forward(sent[1 + at], before, request, route) }
 }
 

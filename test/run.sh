@@ -31,6 +31,6 @@ count() { grep -cE "bucket [0-9]+ $2" "$1"; }
 [ "$(count growth splits)" = "$(count growth overflows)" ] ||
   { echo "the splits don't match the overflows"; exit 1; }
 
-# While it shrank, an overflow could cancel a rejoin instead, but it never earned two splits.
-[ "$(count out splits)" -le "$(count out overflows)" ] || { echo "an extra split"; exit 1; }
+# So it did while it shrank.
+[ "$(count out splits)" = "$(count out overflows)" ] || { echo "a split is extra or missing"; exit 1; }
 expect_lines 1 "^1,000 records in $((1 + $(count out splits) - $(count out rejoins))) buckets "
