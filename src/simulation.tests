@@ -1,4 +1,5 @@
 import random
+import sim
 import ./bucket { Action }
 import ./model { Model }
 
@@ -121,4 +122,11 @@ test "a few keys that come and go don't fold a full archive" {
   round = [1, 3, 5, 7].map(key => "put client{key} {key} x; delete client{key} {key}").join("; ")
   _ = simulation.play(List.filled(200, round).join("; "))
   expect simulation.cluster.coordinator.layout.bucket_count() >= 100
+}
+
+test "a large value that was read isn't copied into each new bucket" {
+  var simulation = Simulation(1, Faults {}, 1)
+  _ = simulation.play("put ann 0 {"x".repeat(100_000)}")
+  _ = simulation.play("get bob 0")
+  expect sim.bytes_allocated(() => { _ = simulation.play(`put ann {1..200} x`) }) < 10_000_000
 }
