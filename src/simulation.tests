@@ -130,3 +130,20 @@ test "a large value that was read isn't copied into each new bucket" {
   _ = simulation.play("get bob 0")
   expect sim.bytes_allocated(() => { _ = simulation.play(`put ann {1..200} x`) }) < 10_000_000
 }
+
+// What it costs to grow and shrink, once Bob has done something to a record that never moves.
+fn bytes_to_grow_and_shrink(line: Str, value_size: Size, seed: Int) -> Int {
+  var simulation = Simulation(1, Faults { lose: 10, repeat: 20, crash: 5 }, seed)
+  _ = simulation.play("put ann 0 {"x".repeat(value_size)}")
+  _ = simulation.play(line)
+
+  // A late copy of either request would rightly carry the value, so let them all arrive.
+  for _ in 0..40 { _ = simulation.play("restart coordinator") }
+  sim.bytes_allocated(() => { _ = simulation.play(`put ann {1..30} x; delete ann {1..30}`) })
+}
+
+test "splits and rejoins cost nothing for a value that doesn't move" (seed: Int) {
+  line = each("get bob 0", "put bob 0 y", "delete bob 0")
+  extra = bytes_to_grow_and_shrink(line, 10_000, seed) - bytes_to_grow_and_shrink(line, 1, seed)
+  expect extra == 0
+}
