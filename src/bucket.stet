@@ -14,8 +14,8 @@ pub type Bucket {
   pub readonly place: Place,
   pub readonly records: Map<Key, Text>,
   // The latest receipt for each client. These go wherever the records go, since a late copy of a
-  // request is forwarded to its key's new bucket.
-  pub readonly receipts: Map<Text, Receipt>,
+  // request is forwarded to its key's new bucket. So many buckets share one, and the value in it.
+  pub readonly receipts: Map<Text, Frozen<Receipt>>,
 }
   // No record is ever in the wrong bucket.
   claim every key, _ in @records { @place.owns(key.hash) }
@@ -33,12 +33,12 @@ pub fn Bucket.has_served(self, client: Str, serial: Int) -> Bool {
 // Carries out a request, unless it has been already. Returns the client's latest receipt.
 pub fn Bucket.serve(edit self, request: Request) -> Receipt {
   require @place.owns(request.key.hash)
-  claim is_served(old self, request, self) and @receipts.get(request.client) == result
+  claim is_served(old self, request, self) and @receipts.get(request.client)?.value == result
 
   // No request is ever forgotten, so a late copy can't undo a newer write.
   claim @has_served(request.client, request.serial) and remembers(self, old self)
 
-  if @has_served(request.client, request.serial) { return @receipts[request.client] }
+  if @has_served(request.client, request.serial) { return @receipts[request.client].value }
   found: Text? = match request.action {
     :get => @records.get(request.key)
     :put(value) => @records.put(request.key, value)
@@ -46,7 +46,7 @@ pub fn Bucket.serve(edit self, request: Request) -> Receipt {
   }
 
   receipt = Receipt { serial: request.serial, found }
-  @receipts[request.client] = receipt
+  @receipts[request.client] = Frozen.of(receipt)
   receipt
 }
 
@@ -106,7 +106,7 @@ pub spec fn is_served(before: Bucket, request: Request, after: Bucket) -> Bool {
   // A new one finds what was stored, and changes its own record and receipt and no others.
   found: Text? = before.records.get(request.key)
   after.place == before.place
-    and after.receipts.get(request.client) == Receipt { serial: request.serial, found }
+    and after.receipts.get(request.client)?.value == Receipt { serial: request.serial, found }
     and match request.action {
       :get => after.records.get(request.key) == found
       :put(value) => after.records.get(request.key) == value
@@ -150,7 +150,7 @@ pub spec fn is_rejoined(kept: Bucket, newest: Bucket, layout: Layout, whole: Buc
     }
 }
 
-spec fn later(a: Receipt?, b: Receipt?) -> Receipt? {
+spec fn later(a: Frozen<Receipt>?, b: Frozen<Receipt>?) -> Frozen<Receipt>? {
   if a is some(first) and b is some(second) and first.serial < second.serial { b } else { a else b }
 }
 

@@ -167,7 +167,7 @@ spec fn routes(after: Cluster, address: Address, body: ToServer, sent: [Message]
   if receipt.serial > request.serial { return sent.is_empty() }  // The client has moved on.
   sent is [:to_client(name, reply)]
     and name == request.client
-    and reply.receipt == receipt
+    and reply.receipt == receipt.value
     and receipt.serial == request.serial
     and if reply.correction is some(correction) {
       not was_sound

@@ -38,7 +38,7 @@ spec fn handles_request(
       and after.bucket is some(served)
       and is_served(bucket, request, served)
       and after.memory.held == before.memory.held
-      and served.receipts.get(request.client) is some(receipt)
+      and served.receipts.get(request.client)?.value is some(receipt)
       and if receipt.serial > request.serial {
         sent.is_empty()
       } else {
