@@ -99,3 +99,12 @@ test "it exits with 1 if nothing gets through" with scenarios {
       == CommandResult { exit_code: 1, stdout: "> get ann a\n", stderr }
   })
 }
+
+test "a script's words can't pass for the program's own" with scenarios {
+  with_tool(() => {
+    expect run_command("--quiet", input: `put ann 1 x" 2="y`).stdout.contains(`1="x\" 2=\"y"`)
+
+    input = "put ann nothing x\nput ann \{1..20} x"
+    expect run_command("--capacity 1", input: input).stdout.contains(` "nothing"`)
+  })
+}
