@@ -40,3 +40,4 @@
   includes repeats that were still on their way at the end.
 - Each bucket keeps one receipt for each client, for good, so memory grows with clients × buckets.
 - Hashes have 32 bits. A key that's a number below 2^64 keeps its low 32, and any other gets XXH32.
+- The output quotes values as JSON does, and also a key that has a `"` or is the word `nothing`.

@@ -1,4 +1,5 @@
 // Puts what happens, and the state that it leaves, into words.
+import json
 import unicode
 import ./bucket { Bucket, Request }
 import ./client { Answer }
@@ -35,7 +36,7 @@ fn handover_line(change: Change, keys: [Key]) -> Text {
   moved = if keys.is_empty() {
     "nothing"
   } else {
-    keys.sorted_by(key_order).map(key => key.name).join(" ")
+    keys.sorted_by(key_order).map(key_name).join(" ")
   }
 
   match change.kind {
@@ -71,16 +72,21 @@ fn node_name(node: Node) -> Text {
   }
 }
 
+// A key is only quoted if it could be taken for something else.
+fn key_name(key: Key) -> Text {
+  if key.name == "nothing" or key.name.has('"') { json.quote(key.name) } else { key.name }
+}
+
 fn request_words(request: Request) -> Text {
   match request.action {
-    :get => "get {request.key.name}"
-    :put(value) => "put {request.key.name} \"{value}\""
-    :delete => "delete {request.key.name}"
+    :get => "get {key_name(request.key)}"
+    :put(value) => "put {key_name(request.key)} {json.quote(value)}"
+    :delete => "delete {key_name(request.key)}"
   }
 }
 
 fn found_words(found: Text?) -> Text {
-  if found is some(value) { "found \"{value}\"" } else { "found nothing" }
+  if found is some(value) { "found {json.quote(value)}" } else { "found nothing" }
 }
 
 fn tally_words(tally: Tally) -> Text {
@@ -120,7 +126,7 @@ fn bucket_row(bucket: Bucket, layout: Layout) -> List<Text> {
   address = bucket.place.address
   name = if address == layout.next { "{address} (next)" } else { "{address}" }
   keys = bucket.records.keys().sorted_by(key_order)
-  records = keys.map(key => "{key.name}=\"{bucket.records[key]}\"").join(" ")
+  records = keys.map(key => "{key_name(key)}={json.quote(bucket.records[key])}").join(" ")
   [name, owned_bits(bucket.place), if keys.is_empty() { "-" } else { records }]
 }
 
