@@ -90,6 +90,11 @@ pub fn Server.receive(edit self, message: ToServer) -> List<Message> {
     message is :received(change, _) and change.number == old @last_change
   }
 
+  // A request that it holds stays held for as long as it has the parcel.
+  claim if @parcel is not none and message is not :request(_, _) {
+    @memory.held == old @memory.held
+  }
+
   tally = @gauge.tally
   var sent = match message {
     :request(request, route) => @serve_or_forward(request, route)
