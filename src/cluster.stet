@@ -22,6 +22,7 @@ pub type Cluster {
   pub readonly clients: Map<Text, Client>,
 }
   claim @servers.size > 0 and every address, server in @servers { server.address == address }
+  claim every server in @servers { server.gauge.capacity == @capacity }
   claim is_in_step(@coordinator, @servers)
 
   // The coordinator has heard no more than each server has counted, and all that it has noted.
@@ -39,6 +40,7 @@ pub type Cluster {
 pub data Reaction { sent: List<Message> = [], answer: Answer? = none }
 
 pub fn Cluster.new(capacity: Capacity) -> Cluster {
+  claim result.capacity == capacity
   claim every key: Key {
     result.keeper(key) is some(bucket) and bucket.records.is_empty()
   }

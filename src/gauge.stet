@@ -21,7 +21,12 @@ pub type Gauge {
 }
   claim @room >= @capacity and @room % @capacity == 0
 
-pub fn Gauge.new(capacity: Capacity) -> Gauge { Gauge { capacity, room: capacity } }
+pub fn Gauge.new(capacity: Capacity) -> Gauge {
+  claim result.capacity == capacity and just_fits(result, 0)
+  claim result.tally.overflows == 0 and result.tally.underflows == 0 and not result.has_underflowed
+
+  Gauge { capacity, room: capacity }
+}
 
 pub fn Gauge.note_insert(edit self, records: Size) {
   // One overflow is counted once: it adds another bucket's worth of room.
