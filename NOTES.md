@@ -7,6 +7,16 @@
   split or rejoined.
 - **What survives a restart?** The spec doesn't say. Here a node saves each step whole, before it
   sends that step's messages. Disks are never lost or torn, and a node always comes back.
+- **How closely should the number of buckets follow the records?** Here it follows single buckets'
+  overflows and underflows, so one crowded pair stops all shrinking. 256 keys that are multiples of
+  64 can be left with about 2,000 buckets. If servers reported their sizes, the coordinator could
+  aim for an overall load instead, at the cost of more messages and some very full buckets.
+- **May a client be forgotten?** Each bucket keeps a receipt for each client, for good, so memory
+  grows with clients × buckets: 1,000 clients and then 20,000 records take 330 MB. Receipts could
+  expire, but rule 6 would then need a limit on how late a message can come.
+- **Should a script's spelling be kept?** A value's words are joined by single spaces, and it can't
+  have a `;`. A range drops leading zeros, so `k{01..03}` is k1 to k3, where a shell gives k01 to
+  k03. Either could be kept as it's written, or refused.
 
 ## Rules that must always hold
 1. Every stored record can be reached by every client, however outdated its two numbers are.
@@ -31,13 +41,15 @@
 - A server with no bucket is a spare. It forwards every request to bucket 0, and the correction then
   shrinks the client's layout. A client that believes in too many buckets isn't told until then.
 - A correction has only what the servers on the path knew, so the client may still be behind.
+- A request that meets an open change may take more than three forwards, or pass a server twice. Its
+  correction may name a bucket that's still on its way, or just what the client believed already.
 - While its records are on their way to another server, a server holds requests that it can't serve.
 - A restart loses a client's two numbers, a server's held requests and its memory of which reports
   were heard, and any message that arrives meanwhile. A client goes on with its open request.
 - A message takes 1 to 5 ticks, and a repeat up to 500. A node is down for 30, and tries again after
-  50. The run gives up after 1,000,000 with no request answered and no split or rejoin begun.
+  50. The run gives up after 1,000,000 with no request answered and no split or rejoin begun. It
+  then shows no state. Very slow progress, as with `--lose 95`, can end that way too.
 - In the totals, `lost` leaves out messages that came to a node that was down, and `repeated`
   includes repeats that were still on their way at the end.
-- Each bucket keeps one receipt for each client, for good, so memory grows with clients × buckets.
 - Hashes have 32 bits. A key that's a number below 2^64 keeps its low 32, and any other gets XXH32.
 - The output quotes values as JSON does, and also a key that has a `"` or is the word `nothing`.

@@ -31,7 +31,8 @@ the key had just before. A run ends by showing each bucket's records and what ea
 A key may have a range, as in `page{1..30}`. A key that's a number is its own hash, so you can tell
 where it will go. Commands that are joined by `;` start together, and a line runs until every node
 has its answers. `--help` lists the options, and the same script and options always give the same
-run. It exits with 2 for a mistake in either, and with 1 if so much fails that nothing gets done.
+run. It exits with 2 for a mistake in either, with 1 if so much fails that nothing gets done, and
+with 3 if its output can't be written.
 
 ## What's proved
 
