@@ -1,19 +1,6 @@
 # Notes
 
 ## Open questions about the spec
-- **What is a "repeated overflow report"?** It could be one message that arrives twice, or a bucket
-  that keeps saying that it's too full. Neither causes a split here. A bucket overflows once when it
-  outgrows its room, and not again until it has taken a whole bucket's worth of records more, or has
-  split or rejoined.
-- **What survives a restart?** The spec doesn't say. Here a node saves each step whole, before it
-  sends that step's messages. Disks are never lost or torn, and a node always comes back.
-- **How closely should the number of buckets follow the records?** Here it follows single buckets'
-  overflows and underflows, so one crowded pair stops all shrinking. 256 keys that are multiples of
-  64 can be left with about 2,000 buckets. If servers reported their sizes, the coordinator could
-  aim for an overall load instead, at the cost of more messages and some very full buckets.
-- **May a client be forgotten?** Each bucket keeps a receipt for each client, for good, so memory
-  grows with clients × buckets: 1,000 clients and then 20,000 records take 330 MB. Receipts could
-  expire, but rule 6 would then need a limit on how late a message can come.
 - **Should a script's spelling be kept?** A value's words are joined by single spaces, and it can't
   have a `;`. A range drops leading zeros, so `k{01..03}` is k1 to k3, where a shell gives k01 to
   k03. Either could be kept as it's written, or refused.
@@ -21,7 +8,8 @@
 ## Rules that must always hold
 1. Every stored record can be reached by every client, however outdated its two numbers are.
 2. Only the next bucket in the rotation splits, and only the newest bucket rejoins.
-3. Repeated overflow reports never cause an extra split.
+3. Repeated overflow reports never cause an extra split. A repeat is either a copy of a message or a
+   bucket restating one overflow.
 4. A split moves exactly the records whose address changes.
 5. No record is lost or kept in two buckets, whatever is lost, repeated or restarted.
 6. A request takes effect once. A late copy never undoes a newer write or revives a deleted record.
@@ -38,12 +26,16 @@
 - Each overflow earns one split, and each underflow one rejoin, of whichever bucket is due. Splits go
   first. An underflow is dropped if the changes that are owed would leave only one bucket.
 - If a bucket overflows while it's taking a rejoin, all but one of the rejoins still owed are dropped.
+- The number of buckets follows single buckets' overflows and underflows, and not the overall load.
 - A server with no bucket is a spare. It forwards every request to bucket 0, and the correction then
   shrinks the client's layout. A client that believes in too many buckets isn't told until then.
 - A correction has only what the servers on the path knew, so the client may still be behind.
 - A request that meets an open change may take more than three forwards, or pass a server twice. Its
   correction may name a bucket that's still on its way, or just what the client believed already.
 - While its records are on their way to another server, a server holds requests that it can't serve.
+- A client is never forgotten, since a message may come however late.
+- A node saves each step whole, before it sends that step's messages. Disks are never lost or torn,
+  and a node always comes back.
 - A restart loses a client's two numbers, a server's held requests and its memory of which reports
   were heard, and any message that arrives meanwhile. A client goes on with its open request.
 - A message takes 1 to 5 ticks, and a repeat up to 500. A node is down for 30, and tries again after

@@ -34,6 +34,14 @@ has its answers. `--help` lists the options, and the same script and options alw
 run. It exits with 2 for a mistake in either, with 1 if so much fails that nothing gets done, and
 with 3 if its output can't be written.
 
+## At scale
+
+- **Bunched keys can leave many buckets empty.** The number of buckets follows single buckets'
+  overflows and underflows, so one crowded pair stops all shrinking. 256 keys that are multiples of
+  64 can be left with about 2,000 buckets.
+- **Memory grows with clients times buckets.** A message may come however late, so each bucket keeps
+  its receipt for each client for good. 1,000 clients and then 20,000 records take 330 MB.
+
 ## What's proved
 
 ### Of the whole cluster
