@@ -108,3 +108,55 @@ test "a script's words can't pass for the program's own" with scenarios {
     expect run_command("--capacity 1", input: input).stdout.contains(` "nothing"`)
   })
 }
+
+// What --quiet shows when client a has left all its records in the first bucket.
+fn one_bucket_shown(count: Str, records: Str, traffic: Str) -> CommandResult {
+  stdout = """
+
+    {count} in 1 bucket (level 0, next 0)
+
+    bucket    hash ends in  records
+    0 (next)      anything  {records}
+
+    client  believes           which is
+    a       (level 0, next 0)  up to date
+
+    overflows 0, splits 0, underflows 0, rejoins 0
+    {traffic}
+
+    """
+  CommandResult { stdout }
+}
+
+test "a range keeps its leading zeros" with scenarios {
+  with_tool(() => {
+    expect run_command("--quiet", input: "put a inv\{008..010} paid\n") == one_bucket_shown(
+      "3 records",
+      `inv008="paid" inv009="paid" inv010="paid"`,
+      "messages 6, lost 0, repeated 0, restarts 0",
+    )
+    expect run_command("--quiet", input: "put a k\{9..010}x v\nput a n\{00..1} w\n")
+      == one_bucket_shown(
+        "4 records",
+        `n00="w" n01="w" k009x="v" k010x="v"`,
+        "messages 8, lost 0, repeated 0, restarts 0",
+      )
+  })
+}
+
+test "a padded range leaves the unpadded key's record alone" with scenarios {
+  deleting = "put a inv8 old\nput a inv008 new\nput a z 1\ndelete a inv\{008..008}\n"
+  putting = "put a \{0..10} x\nput a \{007..007} y\n"
+  with_tool(() => {
+    expect run_command("--quiet", input: deleting) == one_bucket_shown(
+      "2 records",
+      `z="1" inv8="old"`,
+      "messages 8, lost 0, repeated 0, restarts 0",
+    )
+    expect run_command("--quiet --capacity 16", input: putting) == one_bucket_shown(
+      "12 records",
+      `0="x" 1="x" 2="x" 3="x" 4="x" 5="x" 6="x" 7="x" 8="x" 9="x" 10="x" 007="y"`,
+      "messages 24, lost 0, repeated 0, restarts 0",
+    )
+  })
+}
