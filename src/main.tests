@@ -160,3 +160,36 @@ test "a padded range leaves the unpadded key's record alone" with scenarios {
     )
   })
 }
+
+type Verb = put | get | delete
+type FirstNumber = Int where 0 <= it <= 99
+type KeyCount = Int where 1 <= it <= 12
+type Width = Int where 1 <= it <= 25
+
+// All that a run under faults prints, but for its echo of the script.
+fn traced_under_faults(input: Str, seed: Int) -> List<Text> {
+  result = run_command("--trace --lose 10 --repeat 10 --crash 5 --seed={seed}", input: input)
+  expect result.exit_code == 0
+  result.stdout.lines().filter(line => not line.starts_with("> ")).map(line => "{line}")
+}
+
+test "a range from one key to another does just what the keys do when they're written out" (
+  verb: Verb,
+  first: FirstNumber,
+  count: KeyCount,
+  width: Width,
+  seed: Int,
+) with scenarios {
+  numbers = List.filled_by(count, at => "{first + at}".pad_start(width, '0'))
+  value = if verb == :put { "new" } else { "" }
+  written_out = numbers.map(number => "{verb.name} a k{number}x {value}").join("; ")
+  ranged = "{verb.name} a k\{{numbers[0]}..{numbers[count - 1]}}x {value}"
+
+  // The command meets both spellings of its first key, and shares its line with other work.
+  before = "put b k{first}x bare; put b k{numbers[0]}x padded\nput b \{1..5} other"
+  after = "restart client a; get a k{first}x"
+  with_tool(() => {
+    expect traced_under_faults("{before}; {ranged}; {after}", seed)
+      == traced_under_faults("{before}; {written_out}; {after}", seed)
+  })
+}

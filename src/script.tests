@@ -24,6 +24,13 @@ test "a range stands for each of its numbers" {
   expect names_in("1..3") == ["1..3"]
 }
 
+test "a leading zero at either end pads every number to the longer end" {
+  expect names_in(each(`{008..010}`, `{8..010}`, `{08..010}`, `{008..10}`)) == ["008", "009", "010"]
+  expect names_in(`{01..100}`) is ["001", "002", .., "099", "100"]
+  expect names_in(`{0..10}`) is ["0", "1", .., "9", "10"]
+  expect names_in(`{0..00}`) == ["00"]
+}
+
 test "each mistake is named" {
   expect parse_line([0xff]) fails :not_utf8
   expect parse_line(each("fetch ann a", "get ann a;")) fails :unknown_command
