@@ -1,9 +1,7 @@
 # Notes
 
 ## Open questions about the spec
-- **Should a script's spelling be kept?** A value's words are joined by single spaces, and it can't
-  have a `;`. A range drops leading zeros, so `k{01..03}` is k1 to k3, where a shell gives k01 to
-  k03. Either could be kept as it's written, or refused.
+- **Should a value's spacing be kept?** Its words are joined by single spaces.
 
 ## Rules that must always hold
 1. Every stored record can be reached by every client, however outdated its two numbers are.
@@ -14,6 +12,7 @@
 5. No record is lost or kept in two buckets, whatever is lost, repeated or restarted.
 6. A request takes effect once. A late copy never undoes a newer write or revives a deleted record.
 7. A client learns the layout only from corrections to its own misdirected requests.
+8. A command with a range does just what it would with each key written out in turn, joined by `;`.
 
 ## Other rules
 - A bucket never refuses a record. `--capacity` only decides when it overflows.

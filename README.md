@@ -28,11 +28,15 @@ the key had just before. A run ends by showing each bucket's records and what ea
 | `show` | Prints the buckets and the clients' beliefs. |
 | `# …` | A comment, on a line of its own. |
 
-A key may have a range, as in `page{1..30}`. A key that's a number is its own hash, so you can tell
-where it will go. Commands that are joined by `;` start together, and a line runs until every node
-has its answers. `--help` lists the options, and the same script and options always give the same
-run. It exits with 2 for a mistake in either, with 1 if so much fails that nothing gets done, and
-with 3 if its output can't be written.
+A key may have a range, as in `page{1..30}`. If either end has two or more digits and begins with 0,
+every number is padded with zeros to the length of the longer end, so `{8..010}` is 008, 009 and
+010. A key that's a number is its own hash, so you can tell where it will go. 007 and 7 share a
+bucket, but are two records.
+
+Commands that are joined by `;` start together, and a line runs until every node has its answers.
+`--help` lists the options, and the same script and options always give the same run. It exits with
+2 for a mistake in either, with 1 if so much fails that nothing gets done, and with 3 if its output
+can't be written.
 
 ## At scale
 

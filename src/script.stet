@@ -13,7 +13,8 @@ pub data Batch { keys: Keys, action: Action }
 
 pub type Keys = one(Text) | numbered(prefix: Text, Span, suffix: Text)
 
-pub data Span { first: Int, last: Int } where 0 <= first <= last
+// Each number is written with at least `width` digits.
+pub data Span { first: Int, last: Int, width: Size } where 0 <= first <= last
 
 pub table Mistake | message: Str {
   not_utf8        | "this isn't UTF-8"
@@ -65,11 +66,17 @@ fn parse_keys(word: Str) -> Keys? {
   if word.count("\{") != word.count("}") or word.count("}") > 1 { return none }
   (prefix, some(rest)) = word.cut('{') else return :one(word)
   (range, suffix) = rest.cut('}')
-  (low, high) = range.cut_text("..")
+  (low, some(high)) = range.cut_text("..") else return none
   first = try Int.of(try low.parse_digits(10))
-  last = try Int.of(try (try high).parse_digits(10))
+  last = try Int.of(try high.parse_digits(10))
   if first > last { return none }
-  :numbered(prefix, Span { first, last }, try suffix)
+  :numbered(prefix, Span { first, last, width: range_width(low, high) }, try suffix)
+}
+
+// As in a shell, a leading zero at either end pads every number to the longer end.
+fn range_width(low: Str, high: Str) -> Size {
+  is_padded = [low, high].any(end => end.size > 1 and end.starts_with("0"))
+  if is_padded { max(low.size, high.size) } else { 1 }
 }
 
 // Returns the first key's name, and the keys after it if there are any.
@@ -77,7 +84,7 @@ pub fn Keys.split_first(self) -> (Text, Keys?) {
   match self {
     :one(name) => (name, none)
     :numbered(prefix, span, suffix) => {
-      name = "{prefix}{span.first}{suffix}"
+      name = "{prefix}{span.first.zero_pad(span.width)}{suffix}"
       if span.first == span.last { return (name, none) }
       (name, :numbered(prefix, Span { ..span, first: span.first + 1 }, suffix))
     }
