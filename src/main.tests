@@ -193,3 +193,14 @@ test "a range from one key to another does just what the keys do when they're wr
       == traced_under_faults("{before}; {written_out}; {after}", seed)
   })
 }
+
+test "a value keeps the spaces and tabs between its words" with scenarios {
+  input = "put a n   two   spaces  ; put a t left\tright\t\n"
+  with_tool(() => {
+    expect run_command("--quiet", input: input) == one_bucket_shown(
+      "2 records",
+      `n="two   spaces" t="left\tright"`,
+      "messages 4, lost 0, repeated 0, restarts 0",
+    )
+  })
+}
