@@ -1,4 +1,5 @@
 // These tests run the real main on a simulated machine.
+import json
 import server/scenarios { CommandResult, run_command }
 
 const tour: [u8] = embed "../examples/tour.txt"
@@ -202,5 +203,39 @@ test "a value keeps the spaces and tabs between its words" with scenarios {
       `n="two   spaces" t="left\tright"`,
       "messages 4, lost 0, repeated 0, restarts 0",
     )
+  })
+}
+
+table Gap | written: Str {
+  space   | " "
+  spaces  | "   "
+  tab     | "\t"
+  mixed   | " \t\r\u{c} "
+}
+
+// Some of these also come earlier in the command, or mean something elsewhere in a script.
+table Word       | written: Str {
+  verb           | "put"
+  client         | "a"
+  key            | "k"
+  comment        | "#"
+  range          | `{01..2}`
+  quoted         | `"\t"`
+  no_break_space | "\u{a0}"
+}
+
+test "a get finds a value exactly as its put wrote it" (
+  gaps: [Gap; 5],
+  first: Word,
+  rest: List<(Gap, Word)>,
+) with scenarios {
+  var value = "{first.written}"
+  for (gap, word) in rest { value += gap.written + word.written }
+  var put = "{gaps[0].written}"
+  for at, part in ["put", "a", "k", value] { put += part + gaps[at + 1].written }
+  ending = each(";", "\n", "\r\n")
+  with_tool(() => {
+    output = run_command("", input: "{put}{ending}get a k").stdout
+    expect output.contains("a get k: path 0, found {json.quote(value)}\n")
   })
 }
