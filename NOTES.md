@@ -1,7 +1,10 @@
 # Notes
 
 ## Open questions about the spec
-- **Should a value's spacing be kept?** Its words are joined by single spaces.
+- **Should the output show every character of a value?** All are stored and found, but one that's
+  unsafe on a terminal and that JSON doesn't escape, such as DEL or a direction mark, is shown as
+  U+FFFD or left out. It could be escaped, as `\u007f`. The `>` echo of a line isn't quoted, so
+  there a tab is shown as U+FFFD too.
 
 ## Rules that must always hold
 1. Every stored record can be reached by every client, however outdated its two numbers are.
@@ -13,6 +16,7 @@
 6. A request takes effect once. A late copy never undoes a newer write or revives a deleted record.
 7. A client learns the layout only from corrections to its own misdirected requests.
 8. A command with a range does just what it would with each key written out in turn, joined by `;`.
+9. A get finds a value exactly as its put wrote it.
 
 ## Other rules
 - A bucket never refuses a record. `--capacity` only decides when it overflows.

@@ -33,6 +33,9 @@ every number is padded with zeros to the length of the longer end, so `{8..010}`
 010. A key that's a number is its own hash, so you can tell where it will go. 007 and 7 share a
 bucket, but are two records.
 
+A value runs from its first word to its last, and keeps the spaces and tabs between them. It can't
+hold a `;`, which always ends a command.
+
 Commands that are joined by `;` start together, and a line runs until every node has its answers.
 `--help` lists the options, and the same script and options always give the same run. It exits with
 2 for a mistake in either, with 1 if so much fails that nothing gets done, and with 3 if its output

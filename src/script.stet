@@ -32,12 +32,14 @@ pub fn parse_line(bytes: [u8]) -> Line? {
   text = (bytes.utf8() else fail Mistake.not_utf8).trim()
   if text.is_empty() or text.starts_with("#") { return none }
   if text == "show" { return :show }
-  :commands(text.split(';').map(command => parse_command(command.words().list())))
+  :commands(text.split(';').map(parse_command))
 }
 
-fn parse_command(words: [Str]) -> Command {
+fn parse_command(command: Str) -> Command {
+  // All that follows the third word stays in one piece, as a put's value.
+  words = command.words_n(4)
   match words {
-    ["put", client, key, _, ..] => ask(client, key, :put(words[3..].join(" ")))
+    ["put", client, key, value] => ask(client, key, :put(value))
     ["put", ..] => fail Mistake.bad_put
     ["get", client, key] => ask(client, key, :get)
     ["get", ..] => fail Mistake.bad_get

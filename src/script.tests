@@ -10,7 +10,7 @@ fn names_in(word: Str) -> List<Text> {
 }
 
 test "a line may have several commands" {
-  put = Batch { keys: :one("motto"), action: :put("we are #1") }
+  put = Batch { keys: :one("motto"), action: :put("we  are #1") }
   expect parse_line(" put ann motto we  are #1 ;restart server 3; restart client bob")
     == :commands([:ask("ann", put), :restart(:server(3)), :restart(:client("bob"))])
   expect parse_line("restart coordinator") == :commands([:restart(:coordinator)])
