@@ -239,3 +239,12 @@ test "a get finds a value exactly as its put wrote it" (
     expect output.contains("a get k: path 0, found {json.quote(value)}\n")
   })
 }
+
+test "the totals count a message to a node that's down as lost" with scenarios {
+  with_tool(() => {
+    expect run_command("--quiet", input: "restart server 0; put a 1 x\n")
+      == one_bucket_shown("1 record", `1="x"`, "messages 3, lost 1, repeated 0, restarts 1")
+    expect run_command("--quiet", input: "put a 1 x; restart client a\n")
+      == one_bucket_shown("1 record", `1="x"`, "messages 4, lost 1, repeated 0, restarts 1")
+  })
+}
