@@ -248,3 +248,25 @@ test "the totals count a message to a node that's down as lost" with scenarios {
       == one_bucket_shown("1 record", `1="x"`, "messages 4, lost 1, repeated 0, restarts 1")
   })
 }
+
+type Chance = Int where 0 <= it <= 30
+
+test "the totals count what --trace marks as lost, whatever fails and whatever is printed" (
+  lose: Chance,
+  repeat: Chance,
+  crash: Chance,
+  seed: Int,
+) with scenarios {
+  options = "--capacity 1 --lose {lose} --repeat {repeat} --crash {crash} --seed={seed}"
+  input = """
+    restart server 0; put a \{1..4} x; put b \{5..8} (lost); restart client b
+    restart coordinator; delete a \{1..4}; delete b \{5..8}
+    """
+  with_tool(() => {
+    traced = run_command("--trace {options}", input: input).stdout
+    totals = traced.lines().last_items(2).join("\n")
+    expect totals.contains(", lost {traced.count(" (lost)\n")}, ")
+    expect run_command(options, input: input).stdout.ends_with("\n{totals}\n")
+    expect run_command("--quiet {options}", input: input).stdout.ends_with("\n{totals}\n")
+  })
+}

@@ -83,6 +83,28 @@ test "a request to a server that's down is lost, and is answered when it's sent 
   ]
 }
 
+test "each message and each repeat is either delivered or counted as lost" (
+  seed: Int,
+  lose: Chance,
+  repeat: Chance,
+  crash: Chance,
+) {
+  var simulation = Simulation(1, Faults { lose, repeat, crash }, seed)
+  var seen = simulation.play(`restart server 0; put ann {1..5} x; put bob {6..10} y`)
+
+  // A repeat takes up to 500 ticks, so wait until nothing has been sent for that long.
+  var quiet_since = simulation.network.now
+  while simulation.network.now - quiet_since <= 500 {
+    sent = simulation.network.sent
+    seen += simulation.play("restart client idle")
+    if simulation.network.sent > sent { quiet_since = simulation.network.now }
+  }
+
+  delivered = seen.count(news => news is :delivered(_, _))
+  expect simulation.network.lost
+    == simulation.network.sent + simulation.network.repeated - delivered
+}
+
 test "a client that restarts goes on with its work" {
   var simulation = Simulation(4, Faults {}, 1)
   expect simulation.found_by("put ann a x; restart client ann; get ann a") == ["nothing", "x"]
