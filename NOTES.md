@@ -5,6 +5,9 @@
   unsafe on a terminal and that JSON doesn't escape, such as DEL or a direction mark, is shown as
   U+FFFD or left out. It could be escaped, as `\u007f`. The `>` echo of a line isn't quoted, so
   there a tab is shown as U+FFFD too.
+- **Should the key `(lost)` be quoted, as `nothing` is?** It isn't, so the trace of a get or a delete
+  of it ends with "(lost)" even when it's delivered. That isn't a mark, and isn't counted. One that's
+  really lost ends with "(lost) (lost)".
 
 ## Rules that must always hold
 1. Every stored record can be reached by every client, however outdated its two numbers are.
@@ -17,6 +20,8 @@
 7. A client learns the layout only from corrections to its own misdirected requests.
 8. A command with a range does just what it would with each key written out in turn, joined by `;`.
 9. A get finds a value exactly as its put wrote it.
+10. The totals are the same with `--quiet`, with `--trace` and with neither, and `lost` is the number
+    of messages that `--trace` marks as lost.
 
 ## Other rules
 - A bucket never refuses a record. `--capacity` only decides when it overflows.
@@ -44,7 +49,8 @@
 - A message takes 1 to 5 ticks, and a repeat up to 500. A node is down for 30, and tries again after
   50. The run gives up after 1,000,000 with no request answered and no split or rejoin begun. It
   then shows no state. Very slow progress, as with `--lose 95`, can end that way too.
-- In the totals, `lost` leaves out messages that came to a node that was down, and `repeated`
-  includes repeats that were still on their way at the end.
+- In the totals, `lost` counts messages that the network dropped or that came to a node that was
+  down. A repeat that's lost counts too, though `messages` leaves repeats out. `repeated` includes
+  repeats that were still on their way at the end.
 - Hashes have 32 bits. A key that's a number below 2^64 keeps its low 32, and any other gets XXH32.
 - The output quotes values as JSON does, and also a key that has a `"` or is the word `nothing`.

@@ -109,6 +109,8 @@ is proved about progress.
 - That what a client is told is what its own request found, from end to end, and so that no new
   request is taken for a repeat.
 - That, from end to end, a rejoin that overflows is undone before any other rejoin.
+- That a range does what its keys do when they're written out, that a value keeps its spacing from
+  the script to a get's answer, and that the totals count every lost message, as `--trace` shows it.
 - The network's delays and faults, hashing a key, reading scripts, the options and the output.
 
 src/model.tests is a plain archive that does its own addressing, and its own counting of overflows

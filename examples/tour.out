@@ -88,4 +88,4 @@ ann     (level 2, next 0)  1 bucket too many
 cat     (level 2, next 2)  3 buckets too many
 
 overflows 6, splits 6, underflows 4, rejoins 4
-messages 131, lost 0, repeated 0, restarts 2
+messages 131, lost 1, repeated 0, restarts 2

@@ -150,6 +150,6 @@ pub fn totals(simulation: Simulation) -> Text {
     + "splits {coordinator.splits}, "
     + "underflows {servers.sum(server => server.gauge.tally.underflows)}, "
     + "rejoins {coordinator.rejoins}\n"
-    + "messages {network.sent}, lost {network.lost}, repeated {network.repeated}, "
+    + "messages {network.sent}, lost {simulation.lost}, repeated {network.repeated}, "
     + "restarts {simulation.restarts}\n"
 }

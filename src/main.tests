@@ -49,16 +49,31 @@ test "--trace adds the messages, and --quiet leaves only the state" with scenari
 }
 
 test "each fault's option causes that fault and no other" with scenarios {
+  // A crash also loses the messages that come while its node is down.
+  raised_totals: List<(Text, List<Text>)> = [
+    ("lose", ["lost"]),
+    ("repeat", ["repeated"]),
+    ("crash", ["restarts", "lost"]),
+  ]
   with_tool(() => {
-    for option, total in Map.of_pairs([
-      ("lose", "lost"),
-      ("repeat", "repeated"),
-      ("crash", "restarts"),
-    ]) {
+    for (option, raised) in raised_totals {
       output = run_command("--quiet --{option} 20", input: `put ann {1..20} x`).stdout
-      for each_total in ["lost", "repeated", "restarts"] {
-        expect output.contains("{each_total} 0") == (each_total != total)
+      for total in ["lost", "repeated", "restarts"] {
+        expect output.contains("{total} 0") != raised.has(total)
       }
+    }
+  })
+}
+
+test "--crash loses just the messages that come to a node that's down" with scenarios {
+  with_tool(() => {
+    output = run_command("--trace --crash 20", input: `put ann {1..20} x`).stdout
+    var down = Set<Text>()
+    for line in output.lines() {
+      [_, news] = line.words_n(2) else continue
+      if news.strip_suffix(" goes down") is some(node) { down.add(node) }
+      if news.strip_suffix(" is back") is some(node) { down.swap_remove(node) }
+      expect news.ends_with(" (lost)") == down.any(node => news.contains(" -> {node}: "))
     }
   })
 }

@@ -28,7 +28,6 @@ pub type Network {
   scheduled: Int = 0,
   pub readonly now: Int = 0,
   pub readonly sent: Int = 0,
-  pub readonly lost: Int = 0,
   pub readonly repeated: Int = 0,
 }
 
@@ -63,10 +62,7 @@ pub fn Network.send(edit self, from: Node, take message: Message) -> Bool {
     @schedule(@now + 1 + @rng.below(longest_repeat_delay), :arrival(from, message))
   }
 
-  if @happens(@faults.lose) {
-    @lost += 1
-    return false
-  }
+  if @happens(@faults.lose) { return false }
 
   @schedule(@now + 1 + @rng.below(longest_delay), :arrival(from, message))
   true

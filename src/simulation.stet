@@ -32,6 +32,9 @@ pub type Simulation {
   pub readonly cluster: Cluster,
   pub readonly network: Network,
   pub readonly restarts: Int = 0,
+  // Messages that the network dropped or that came to a node that was down. They're counted as the
+  // news is told, so that the total can't differ from the trace.
+  pub readonly lost: Int = 0,
   // What each client has yet to begin.
   backlogs: Map<Text, Deque<Batch>> = Map(),
   down: Set<Node> = Set(),
@@ -64,7 +67,11 @@ pub fn Simulation.run<E>(edit self, commands: [Command], tell: fn(Int, News) fai
 
   @last_progress = @network.now
   loop {
-    for news in @news { tell(@network.now, news) }
+    for news in @news {
+      if news is :lost(_, _) { @lost += 1 }
+      tell(@network.now, news)
+    }
+
     @news.clear()
     if @alarms.is_empty() { return }
     if @network.now - @last_progress > patience { fail Stalled {} }

@@ -101,8 +101,7 @@ test "each message and each repeat is either delivered or counted as lost" (
   }
 
   delivered = seen.count(news => news is :delivered(_, _))
-  expect simulation.network.lost
-    == simulation.network.sent + simulation.network.repeated - delivered
+  expect simulation.lost == simulation.network.sent + simulation.network.repeated - delivered
 }
 
 test "a client that restarts goes on with its work" {
