@@ -1,13 +1,8 @@
 # Notes
 
 ## Open questions about the spec
-- **Should the output show every character of a value?** All are stored and found, but one that's
-  unsafe on a terminal and that JSON doesn't escape, such as DEL or a direction mark, is shown as
-  U+FFFD or left out. It could be escaped, as `\u007f`. The `>` echo of a line isn't quoted, so
-  there a tab is shown as U+FFFD too.
-- **Should the key `(lost)` be quoted, as `nothing` is?** It isn't, so the trace of a get or a delete
-  of it ends with "(lost)" even when it's delivered. That isn't a mark, and isn't counted. One that's
-  really lost ends with "(lost) (lost)".
+- **Should the message for an unknown command name `scan`?** It still says "expected put, get, delete,
+  restart or show", since a script with no scan has to print just what it did before there were scans.
 
 ## Rules that must always hold
 1. Every stored record can be reached by every client, however outdated its two numbers are.
@@ -17,11 +12,18 @@
 4. A split moves exactly the records whose address changes.
 5. No record is lost or kept in two buckets, whatever is lost, repeated or restarted.
 6. A request takes effect once. A late copy never undoes a newer write or revives a deleted record.
-7. A client learns the layout only from corrections to its own misdirected requests.
+7. A client learns the layout only from corrections to its own misdirected requests. A scan from an
+   outdated client is one of those.
 8. A command with a range does just what it would with each key written out in turn, joined by `;`.
 9. A get finds a value exactly as its put wrote it.
 10. The totals are the same with `--quiet`, with `--trace` and with neither, and `lost` is the number
     of messages that `--trace` marks as lost.
+11. A scan lists every record that's stored and matches from its start to its end, and lists no key
+    twice, however outdated its client is, and whatever splits, rejoins, is lost, repeated or
+    restarted meanwhile.
+12. Each listed record matches, and had that value at some moment during that scan. A late answer to
+    an earlier scan never shows in a later one.
+13. A scan changes no record, and causes no split or rejoin. Nothing but its own client waits for it.
 
 ## Other rules
 - A bucket never refuses a record. `--capacity` only decides when it overflows.
@@ -41,16 +43,29 @@
 - A request that meets an open change may take more than three forwards, or pass a server twice. Its
   correction may name a bucket that's still on its way, or just what the client believed already.
 - While its records are on their way to another server, a server holds requests that it can't serve.
+- A scan asks the buckets that its client believes in, and each that an answer shows to be missing.
+  It begins with up to 64, and each part that's newly answered lets it ask two more. After 50 ticks
+  with nothing to ask, or a restart, it begins that way again with the parts that it lacks.
+- A spare ignores a scan that only believed in it, since the bucket that it rejoined is asked too. It
+  forwards one that has had word of its bucket. A server never holds a scan: where it would hold a
+  request, it ignores the scan, which asks again.
+- A scan that a split or a rejoin overlapped leaves its client with the largest layout that the
+  answers implied, which may be out of date either way.
 - A client is never forgotten, since a message may come however late.
 - A node saves each step whole, before it sends that step's messages. Disks are never lost or torn,
   and a node always comes back.
 - A restart loses a client's two numbers, a server's held requests and its memory of which reports
-  were heard, and any message that arrives meanwhile. A client goes on with its open request.
+  were heard, and any message that arrives meanwhile. A client goes on with its open request, and
+  a scan keeps the answers that it has had.
 - A message takes 1 to 5 ticks, and a repeat up to 500. A node is down for 30, and tries again after
-  50. The run gives up after 1,000,000 with no request answered and no split or rejoin begun. It
-  then shows no state. Very slow progress, as with `--lose 95`, can end that way too.
+  50. The run gives up after 1,000,000 with no request answered, no part of a scan newly answered
+  and no split or rejoin begun. It then shows no state. Very slow progress, as with `--lose 95`, can
+  end that way too.
 - In the totals, `lost` counts messages that the network dropped or that came to a node that was
   down. A repeat that's lost counts too, though `messages` leaves repeats out. `repeated` includes
   repeats that were still on their way at the end.
 - Hashes have 32 bits. A key that's a number below 2^64 keeps its low 32, and any other gets XXH32.
-- The output quotes values as JSON does, and also a key that has a `"` or is the word `nothing`.
+- The output quotes values as JSON does, and escapes every other character that's unsafe to show in
+  the same way, as in `\u007f`. It quotes a key that has such a character or a `"`, or is `nothing`
+  or `(lost)`. The `>` echo and clients' names aren't quoted, so there such a character is replaced
+  or left out.
