@@ -74,19 +74,45 @@ fn node_name(node: Node) -> Text {
 
 // A key is only quoted if it could be taken for something else.
 fn key_name(key: Key) -> Text {
-  if key.name == "nothing" or key.name.has('"') { json.quote(key.name) } else { key.name }
+  name = key.name
+  is_unclear = name is "nothing" | "(lost)" or name.has('"') or has_unsafe_char(name)
+  if is_unclear { quoted(name) } else { name }
+}
+
+fn has_unsafe_char(text: Str) -> Bool { text.chars.any(char => char.is_unsafe_to_print()) }
+
+// JSON allows some characters that a line or a table would replace or drop, so those are escaped
+// too.
+fn quoted(text: Str) -> Text {
+  plain = json.quote(text)
+  if not has_unsafe_char(plain) { return plain }
+
+  var escaped = ""
+  for char in plain.chars {
+    if char.is_unsafe_to_print() { escaped.add(json_escape(char)) } else { escaped.push_char(char) }
+  }
+
+  escaped
+}
+
+// One that's beyond 16 bits takes a pair of surrogates.
+fn json_escape(char: Char) -> Text {
+  code = Int(char)
+  if code < 0x10000 { return "\\u{code.hex(4)}" }
+  beyond = code - 0x10000
+  "\\u{(0xd800 + beyond / 0x400).hex(4)}\\u{(0xdc00 + beyond % 0x400).hex(4)}"
 }
 
 fn request_words(request: Request) -> Text {
   match request.action {
     :get => "get {key_name(request.key)}"
-    :put(value) => "put {key_name(request.key)} {json.quote(value)}"
+    :put(value) => "put {key_name(request.key)} {quoted(value)}"
     :delete => "delete {key_name(request.key)}"
   }
 }
 
 fn found_words(found: Text?) -> Text {
-  if found is some(value) { "found {json.quote(value)}" } else { "found nothing" }
+  if found is some(value) { "found {quoted(value)}" } else { "found nothing" }
 }
 
 fn tally_words(tally: Tally) -> Text {
@@ -126,7 +152,7 @@ fn bucket_row(bucket: Bucket, layout: Layout) -> List<Text> {
   address = bucket.place.address
   name = if address == layout.next { "{address} (next)" } else { "{address}" }
   keys = bucket.records.keys().sorted_by(key_order)
-  records = keys.map(key => "{key_name(key)}={json.quote(bucket.records[key])}").join(" ")
+  records = keys.map(key => "{key_name(key)}={quoted(bucket.records[key])}").join(" ")
   [name, owned_bits(bucket.place), if keys.is_empty() { "-" } else { records }]
 }
 

@@ -1,3 +1,4 @@
+import printf
 import ./layout { one_bucket }
 
 // These are made of the output's own words and punctuation.
@@ -32,4 +33,25 @@ test "changes that move different keys never look the same" {
   change = Change { number: 1, kind: each(:split, :rejoin), smaller: one_bucket }
   parcels = Set.of(small_buckets().map(bucket => bucket.records.keys())).keys()
   expect Set.of(parcels.map(keys => handover_line(change, keys))).size == parcels.size
+}
+
+test "every character is shown, and can be read back from between its quotes" {
+  set_time_limit(120s)
+  for first in 0..0x11_0000 by 0x100 {
+    var text = ""
+    for code in first..first + 0x100 {
+      if Char.of(u32(code)) is some(char) { text.push_char(char) }
+    }
+
+    shown = quoted(text)
+    expect json.decode<Text>(shown) == text
+    expect printf.replace_control_chars(shown) == shown
+    expect unicode.format_table([[shown]], []) == shown + "\n"
+  }
+}
+
+test "only a character that's unsafe to show is escaped, and has its key quoted" {
+  expect quoted("é\t\u{7f}\u{85}\u{61c}\u{2028}😀") == `"é\t\u007f\u0085\u061c\u2028😀"`
+  expect key_name(Key("k\u{200e}")) == `"k\u200e"`
+  expect key_name(Key(`é\u200e`)) == `é\u200e`
 }

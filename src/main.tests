@@ -125,6 +125,23 @@ test "a script's words can't pass for the program's own" with scenarios {
   })
 }
 
+test "a character that's unsafe to show is escaped everywhere but in the echo" with scenarios {
+  with_tool(() => {
+    output = run_command("--trace", input: "put a k\u{1} x\u{7f}y\u{200e}z\nget a k\u{1}").stdout
+    expect output.starts_with("> put a k\u{fffd} x\u{fffd}y\u{fffd}z\n")
+    expect output.contains(`a's request 1, put "k\u0001" "x\u007fy\u200ez"`)
+    expect output.contains(`a get "k\u0001": path 0, found "x\u007fy\u200ez"`)
+    expect output.contains(`anything  "k\u0001"="x\u007fy\u200ez"`)
+  })
+}
+
+test "the key (lost) doesn't pass for the mark of a lost message" with scenarios {
+  with_tool(() => {
+    output = run_command("--trace", input: "get a (lost)").stdout
+    expect output.contains(`get "(lost)"`) and output.count(" (lost)\n") == 1  // The echo.
+  })
+}
+
 // What --quiet shows when client a has left all its records in the first bucket.
 fn one_bucket_shown(count: Str, records: Str, traffic: Str) -> CommandResult {
   stdout = """
