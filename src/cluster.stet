@@ -75,7 +75,8 @@ pub fn Cluster.deliver(edit self, message: Message) -> Reaction {
       prove every key: Key { identical(@keeper(key), (old self).keeper(key)) }
       Reaction { sent }
     }
-    :to_client(name, reply) => Reaction { answer: @clients[name].receive(reply) }
+    :to_client(name, :reply(reply)) => Reaction { answer: @clients[name].receive(reply) }
+    :to_client(_, :matches(_)) => Reaction {}
     :to_server(address, body) => {
       @add_spares_up_to(address)
       spec ready = self

@@ -55,7 +55,7 @@ fn Trial.deliver(edit self, message: Message) -> Answer? {
   reaction = @cluster.deliver(message)
   for sent in reaction.sent {
     @send(sent)
-    if sent is :to_client(name, reply) and not @found.has((name, reply.receipt.serial)) {
+    if sent is :to_client(name, :reply(reply)) and not @found.has((name, reply.receipt.serial)) {
       @take_effect(@cluster.clients[name].open_request else panic("nobody asked for this reply"))
     }
   }

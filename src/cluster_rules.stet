@@ -92,7 +92,7 @@ spec fn is_admitted(coordinator: Coordinator, servers: [Server], message: Messag
           and tally.is_within(counted_by(servers, change.taker()))))
     :to_coordinator(:report(address, tally)) => tally.is_within(counted_by(servers, address))
     :to_server(address, :noted(tally)) => tally.is_within(heard_from(coordinator, address))
-    :to_server(_, :request(_, _)) | :to_client(_, _) => true
+    :to_server(_, :request(_, _) | :search(_)) | :to_client(_, _) => true
   }
 }
 
@@ -165,7 +165,7 @@ spec fn routes(after: Cluster, address: Address, body: ToServer, sent: [Message]
 
   receipt = after.keeper(request.key)?.receipts.get(request.client) else return false
   if receipt.serial > request.serial { return sent.is_empty() }  // The client has moved on.
-  sent is [:to_client(name, reply)]
+  sent is [:to_client(name, :reply(reply))]
     and name == request.client
     and reply.receipt == receipt.value
     and receipt.serial == request.serial

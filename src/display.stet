@@ -4,10 +4,11 @@ import unicode
 import ./bucket { Bucket, Request }
 import ./client { Answer }
 import ./cluster { Cluster }
+import ./filter { Filter }
 import ./gauge { Tally }
 import ./key { Key }
 import ./layout { Layout, Place }
-import ./message { Change, Message, Node }
+import ./message { Change, Matches, Message, Node, Search }
 import ./simulation { News, Simulation }
 
 pub fn news_line(news: News) -> Text {
@@ -52,13 +53,16 @@ fn message_line(from: Node, message: Message) -> Text {
       "done with {change_name(change)}, whose taker has had {tally_words(tally)}"
     :to_server(_, :request(request, _)) =>
       "{request.client}'s request {request.serial}, {request_words(request)}"
+    :to_server(_, :search(search)) => search_words(search)
     :to_server(_, :noted(tally)) => "noted {tally_words(tally)}"
     :to_server(_, :order(change)) => "order {change_name(change)}"
     :to_server(_, :parcel(change, parcel)) =>
-      "{parcel.records.size.with_noun("record", "records")} for {change_name(change)}"
+      "{count_records(parcel.records.size)} for {change_name(change)}"
     :to_server(_, :received(change, tally)) =>
       "received the records for {change_name(change)}, and has had {tally_words(tally)}"
-    :to_client(_, reply) => "reply {reply.receipt.serial}, {found_words(reply.receipt.found)}"
+    :to_client(_, :reply(reply)) =>
+      "reply {reply.receipt.serial}, {found_words(reply.receipt.found)}"
+    :to_client(_, :matches(matches)) => matches_words(matches)
   }
 
   "{node_name(from)} -> {node_name(message.recipient())}: {words}"
@@ -111,6 +115,23 @@ fn request_words(request: Request) -> Text {
   }
 }
 
+fn scan_words(filter: Filter) -> Text {
+  var words = "scan"
+  if filter.keys is some(keys) { words.add(" {key_name(Key(keys.text))}") }
+  if filter.values is some(values) { words.add(" {quoted(values.text)}") }
+  words
+}
+
+fn search_words(search: Search) -> Text {
+  query = search.query
+  "{query.client}'s request {query.serial} for bucket {search.address}, {scan_words(query.filter)}"
+}
+
+fn matches_words(matches: Matches) -> Text {
+  found = count_records(matches.records.size)
+  "reply {matches.serial}, found {found} where the hash ends in {owned_bits(matches.place)}"
+}
+
 fn found_words(found: Text?) -> Text {
   if found is some(value) { "found {quoted(value)}" } else { "found nothing" }
 }
@@ -142,7 +163,7 @@ pub fn state(cluster: Cluster) -> Text {
     clients.push([name, numbers(client.believed), staleness(client.believed, layout)])
   }
 
-  size = "{records.with_noun("record", "records")} in {count_buckets(layout.bucket_count())}"
+  size = "{count_records(records)} in {count_buckets(layout.bucket_count())}"
   var text = "{size} {numbers(layout)}\n\n" + unicode.format_table(buckets, [:left, :right])
   if not cluster.clients.is_empty() { text += "\n" + unicode.format_table(clients, []) }
   text
@@ -165,6 +186,8 @@ fn staleness(believed: Layout, actual: Layout) -> Text {
   if missing == 0 { return "up to date" }
   "{count_buckets(missing.abs())} too {if missing > 0 { "few" } else { "many" }}"
 }
+
+fn count_records(count: Int) -> Text { count.with_noun("record", "records") }
 
 fn count_buckets(count: Int) -> Text { count.with_noun("bucket", "buckets") }
 

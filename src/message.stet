@@ -4,31 +4,48 @@
 // of records to the taker, the taker's `received`, and the giver's `done`. The coordinator repeats
 // its order until it hears `done`, and that makes up for the loss of any of the four. The last two
 // carry the taker's tally, so the coordinator learns what a change did before it begins the next.
+//
+// A scan takes two messages for each bucket: the client's search, and the bucket's matches.
 import ./bucket { Bucket, Receipt, Request }
+import ./filter { Filter }
 import ./gauge { Tally }
-import ./layout { Address, Layout, one_bucket }
+import ./key { Key }
+import ./layout { Address, Layout, Place, one_bucket }
 
 pub type Node = coordinator | server(Address) | client(Text)
 
 pub type Message =
   | to_coordinator(ToCoordinator)
   | to_server(Address, ToServer)
-  | to_client(Text, Reply)
+  | to_client(Text, ToClient)
 
 pub type ToCoordinator = report(Address, Tally) | done(Change, Tally)
 
 pub type ToServer =
   | request(Request, Route)
+  | search(Search)
   | noted(Tally)
   | order(Change)
   | parcel(Change, Bucket)
   | received(Change, Tally)
+
+pub type ToClient = reply(Reply) | matches(Matches)
 
 // The servers that a request has been to, and the most that they knew of the layout.
 pub data Route { path: List<Address> = [], known: Layout = one_bucket }
 
 // It only has a correction if the request was misdirected.
 pub data Reply { receipt: Receipt, path: List<Address>, correction: Layout? }
+
+// What a scan is after. A client numbers its scans along with its requests.
+pub data Query { client: Text, serial: Int, filter: Filter }
+
+// Asks for the matches in the bucket at `address`, or in whichever bucket that has rejoined. It's a
+// guess if the client believes in that bucket, but no answer to this scan has shown that it exists.
+pub data Search { query: Frozen<Query>, address: Address, is_guess: Bool }
+
+// All the records in one bucket that matched at one moment, and the place that it had then.
+pub data Matches { serial: Int, place: Place, records: Map<Key, Text> }
 
 pub type ChangeKind = split | rejoin
 

@@ -2,10 +2,11 @@
 part server_rules
 
 import ./bucket { Bucket, Receipt, Request, is_rejoined, is_served, is_split }
+import ./filter { Filter }
 import ./gauge { Capacity, Gauge, Tally, follows_rejoin, follows_request, follows_split }
 import ./key { Key }
 import ./layout { Address, Place }
-import ./message { Change, Message, Reply, Route, ToServer }
+import ./message { Change, Matches, Message, Reply, Route, Search, ToServer }
 import ./routing { known_after }
 
 pub type Server {
@@ -98,6 +99,7 @@ pub fn Server.receive(edit self, message: ToServer) -> List<Message> {
   tally = @gauge.tally
   var sent = match message {
     :request(request, route) => @serve_or_forward(request, route)
+    :search(search) => @match_or_forward(search)
     :noted(noted) => @remember_noted(noted)
     :order(change) => @give(change)
     :parcel(change, parcel) => @accept(change, parcel)
@@ -144,7 +146,7 @@ fn Server.serve_or_forward(edit self, request: Request, route: Route) -> List<Me
     if after < before { @gauge.note_delete(after) }
 
     reply = Reply { receipt, path, correction: if path.size > 1 { known } else { none } }
-    return [:to_client(request.client, reply)]
+    return [:to_client(request.client, :reply(reply))]
   }
 
   if @parcel is not none {
@@ -153,6 +155,21 @@ fn Server.serve_or_forward(edit self, request: Request, route: Route) -> List<Me
   }
 
   [:to_server(routing.next_stop(place, request.key.hash), :request(request, Route { path, known }))]
+}
+
+// A search goes the way of a request whose hash is the bucket's address. It leaves nothing behind.
+fn Server.match_or_forward(self, search: Search) -> List<Message> {
+  if @bucket is some(bucket) and bucket.place.owns(search.address) {
+    query = search.query
+    records = bucket.records.filter((key, value) => query.filter.matches(key, value))
+    matches = Matches { serial: query.serial, place: bucket.place, records }
+    return [:to_client(query.client, :matches(matches))]
+  }
+
+  // The bucket that a wrong guess has rejoined gets a search of its own. And a parcel may be out of
+  // date already, so the client has to ask again for what's in it.
+  if search.is_guess or @parcel is not none { return [] }
+  [:to_server(routing.next_stop(@bucket?.place, search.address), :search(search))]
 }
 
 fn Server.give(edit self, change: Change) -> List<Message> {

@@ -1,6 +1,8 @@
 import ./bucket { Receipt }
+import ./filter { Pattern }
 import ./key { Key }
 import ./layout { one_bucket }
+import ./message { Query }
 
 const first_split = Change { number: 1, kind: :split, smaller: one_bucket }
 const first_rejoin = Change { number: 2, kind: :rejoin, smaller: one_bucket }
@@ -25,7 +27,7 @@ fn Server.parcel_for(edit self, change: Change) -> ToServer {
 test "a request that came straight to its bucket gets no correction" {
   var server = Server(0, 2)
   reply = Reply { receipt: Receipt { serial: 1, found: none }, path: [0], correction: none }
-  expect server.receive(put(1, "a")) == [:to_client("ann", reply)]
+  expect server.receive(put(1, "a")) == [:to_client("ann", :reply(reply))]
 }
 
 test "a late copy of an earlier request gets no reply" {
@@ -76,4 +78,40 @@ test "a late parcel doesn't bring back a bucket that has rejoined" {
 
   _ = taker.receive(parcel)
   expect taker.bucket is none and giver.bucket?.records.size == 3
+}
+
+fn search_for(address: Address, is_guess: Bool, keys: Str = "*") -> ToServer {
+  query = Query { client: "bob", serial: 7, filter: Filter { keys: Pattern(keys) } }
+  :search(Search { query: Frozen.of(query), address, is_guess })
+}
+
+fn only_match(name: Str, level: Int) -> Message {
+  records = Map<Key, Text>.of_pairs([(Key(name), "x")])
+  :to_client("bob", :matches(Matches { serial: 7, place: Place { address: 0, level }, records }))
+}
+
+test "a bucket answers a search with its place, and just the records that match" {
+  var server = overflowed()
+  expect server.receive(search_for(0, each(false, true), "3")) == [only_match("3", 0)]
+  expect server == overflowed()
+}
+
+test "a spare ignores a guess, and forwards a search for a bucket that has rejoined" {
+  var spare = Server(1, 2), taker = overflowed()
+  expect spare.receive(search_for(1, is_guess: true)).is_empty()
+
+  search = search_for(1, is_guess: false, "3")
+  expect spare.receive(search) == [:to_server(0, search)]
+  expect taker.receive(search) == [only_match("3", 0)]
+}
+
+test "no search is answered from a parcel, which the taker may have changed since" {
+  var server = overflowed()
+  _ = server.parcel_for(first_split)
+  expect server.receive(search_for(0, is_guess: false)) == [only_match("2", 1)]
+
+  search = search_for(1, is_guess: false)
+  expect server.receive(search).is_empty()
+  _ = server.receive(:received(first_split, Tally {}))
+  expect server.receive(search) == [:to_server(1, search)]
 }

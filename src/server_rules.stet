@@ -11,6 +11,7 @@ pub spec fn Server.noted(self) -> Tally { @memory.noted }
 pub spec fn handles(before: Server, message: ToServer, after: Server, sent: [Message]) -> Bool {
   match message {
     :request(request, route) => handles_request(before, request, route, after, sent)
+    :search(search) => identical(after, before) and handles_search(before, search, sent)
     :noted(_) => identical(after, Server { ..before, memory: after.memory }) and sent.is_empty()
     :order(change) => handles_order(before, change, after, sent)
     :parcel(change, parcel) => handles_parcel(before, change, parcel, after, sent)
@@ -62,7 +63,7 @@ pub spec fn is_reply(
   route: Route,
   receipt: Receipt,
 ) -> Bool {
-  sent is :to_client(name, reply)
+  sent is :to_client(name, :reply(reply))
     and name == request.client
     and reply.receipt == receipt
     and reply.path == route.path + [server.address]
@@ -80,6 +81,31 @@ pub spec fn is_forward(sent: Message, server: Server, request: Request, route: R
     and forwarded == request
     and onward.path == route.path + [server.address]
     and onward.known == known_after(route.known, server.bucket?.place)
+}
+
+// Only the bucket that owns the address answers a search, and it sends all of its records that
+// match and no others. Another server forwards it, unless it's a guess or a parcel is on its way.
+spec fn handles_search(server: Server, search: Search, sent: [Message]) -> Bool {
+  query = search.query
+  if server.bucket is some(bucket) and bucket.place.owns(search.address) {
+    return sent is [:to_client(name, :matches(matches))]
+      and name == query.client
+      and matches.serial == query.serial
+      and matches.place == bucket.place
+      and every key: Key {
+        matches.records.get(key) == match_in(bucket, query.filter, key)
+      }
+  }
+
+  if search.is_guess or server.parcel is not none { return sent.is_empty() }
+  sent is [:to_server(address, :search(forwarded))]
+    and address == routing.next_stop(server.bucket?.place, search.address)
+    and forwarded == search
+}
+
+// A key's value, if the bucket has it and the record matches.
+pub spec fn match_in(bucket: Bucket, filter: Filter, key: Key) -> Text? {
+  if bucket.records.get(key) is some(value) and filter.matches(key, value) { value } else { none }
 }
 
 // A new order makes the parcel: the readdressed records for a split, or all of them for a rejoin.
