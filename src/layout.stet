@@ -19,6 +19,14 @@ pub data Place { address: Address, level: Level } where address < 1 << level
 
 pub fn Place.owns(self, hash: Hash) -> Bool { low_bits(hash, @level) == @address }
 
+// The two places that a split makes of this one.
+pub fn Place.halves(self) -> (Place, Place) {
+  require @level < 32
+
+  level = @level + 1
+  (Place { address: @address, level }, Place { address: @address + (1 << @level), level })
+}
+
 // The two numbers that describe every bucket. A round starts with 2^level buckets and splits each
 // in turn. Those below `next` have had their turn, and use one more bit of the hash.
 pub data Layout { level: Level, next: Address } where level < 32 and next < 1 << level
