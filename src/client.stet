@@ -1,28 +1,43 @@
 // The rules that each client follows. It has two numbers, and only corrections change them.
 import ./bucket { Action, Request }
+import ./filter { Filter }
 import ./key { Key }
 import ./layout { Layout, one_bucket }
-import ./message { Message, Reply, Route }
+import ./message { Matches, Message, Query, Reply, Route }
+import ./scan { Scan }
 
 pub type Client {
   pub readonly name: Text,
   // This is the only field that a restart loses.
   pub readonly believed: Layout = one_bucket,
   pub readonly open_request: Request? = none,
+  pub readonly open_scan: Scan? = none,
   last_serial: Int = 0,
 }
   claim if @open_request is some(request) {
     request.client == @name and request.serial == @last_serial
   }
 
+  claim if @open_scan is some(scan) {
+    scan.query.client == @name and scan.query.serial == @last_serial and @open_request is none
+  }
+
 // A request that has been answered, and what its client believed before the reply.
 pub data Answer { request: Request, reply: Reply, believed: Layout }
 
+// A scan that's complete, what its client believed until then, and what it believes now.
+pub data Listing { query: Query, records: Map<Key, Text>, believed: Layout, corrected: Layout }
+
+// What comes of an answer that a scan lacked.
+pub type ScanProgress = asks(List<Message>) | complete(Listing)
+
 pub fn Client.new(name: Str) -> Client {
-  claim result.believed.bucket_count() == 1 and result.open_request is none
+  claim result.believed.bucket_count() == 1 and not result.is_waiting()
 
   Client { name }
 }
+
+pub fn Client.is_waiting(self) -> Bool { @open_request is not none or @open_scan is not none }
 
 pub fn Client.restart(edit self) {
   // If it forgot its serial, its next request would be taken for a repeat.
@@ -32,7 +47,7 @@ pub fn Client.restart(edit self) {
 }
 
 pub fn Client.begin(edit self, key: Key, action: Action) -> Message {
-  require @open_request is none
+  require not @is_waiting()
   claim @believed == old @believed and @name == old @name
 
   // It asks for what it was told to, under a new serial.
@@ -76,7 +91,7 @@ pub fn Client.receive(edit self, reply: Reply) -> Answer? {
   answer
 }
 
-// The message to send again if no answer comes.
+// The request to send again if no answer comes.
 pub fn Client.unanswered(self) -> Message? {
   claim if @open_request is some(open) {
     result is some(sent) and is_sent_as_believed(sent, open, @believed)
@@ -85,6 +100,38 @@ pub fn Client.unanswered(self) -> Message? {
   }
 
   @addressed(try @open_request)
+}
+
+pub fn Client.begin_scan(edit self, filter: Filter) -> List<Message> {
+  require not @is_waiting()
+
+  @last_serial += 1
+  @open_scan = Scan(Query { client: @name, serial: @last_serial, filter }, @believed)
+  @retry()
+}
+
+// Returns none unless the open scan lacked this answer.
+pub fn Client.receive_matches(edit self, matches: Matches) -> ScanProgress? {
+  edit scan = @open_scan else return none
+  sent = try scan.receive(matches)
+  if not scan.is_complete() { return :asks(sent) }
+
+  listing = Listing {
+    query: scan.query.value,
+    records: scan.found,
+    believed: @believed,
+    corrected: scan.known,
+  }
+
+  @believed = scan.known
+  @open_scan = none
+  :complete(listing)
+}
+
+// What it sends when no answer has come, or when it's back from a restart.
+pub fn Client.retry(edit self) -> List<Message> {
+  if edit @open_scan is some(scan) { return scan.ask_afresh() }
+  if @unanswered() is some(request) { [request] } else { [] }
 }
 
 fn Client.addressed(self, request: Request) -> Message {

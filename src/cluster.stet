@@ -3,8 +3,9 @@
 part cluster_rules, cluster_proofs
 
 import ./bucket { Action, Bucket, Request, is_rejoined, is_served, remembers }
-import ./client { Answer, Client }
+import ./client { Answer, Client, Listing }
 import ./coordinator { Coordinator }
+import ./filter { Filter }
 import ./gauge { Capacity, Tally }
 import ./key { Key }
 import ./layout { Address, Layout, Place, growth_readdresses_only_the_next_bucket, place_in }
@@ -37,7 +38,13 @@ pub type Cluster {
   claim if @coordinator.open_change is some(change) { relays_truly(@servers, change) }
 
 // What a node did with one message.
-pub data Reaction { sent: List<Message> = [], answer: Answer? = none }
+pub data Reaction {
+  sent: List<Message> = [],
+  answer: Answer? = none,
+  // Whether it newly answered a part of a scan. If that was the last part, there's a listing.
+  advances_scan: Bool = false,
+  listing: Listing? = none,
+}
 
 pub fn Cluster.new(capacity: Capacity) -> Cluster {
   claim result.capacity == capacity
@@ -53,6 +60,13 @@ pub fn Cluster.begin(edit self, name: Str, key: Key, action: Action) -> Message 
   claim @admits(result) and identical(self, Cluster { ..old self, clients: @clients })
 
   @clients.get_or_insert(name, Client(name)).begin(key, action)
+}
+
+pub fn Cluster.begin_scan(edit self, name: Str, filter: Filter) -> List<Message> {
+  claim every sent in result { @admits(sent) }
+  claim identical(self, Cluster { ..old self, clients: @clients })
+
+  @clients.get_or_insert(name, Client(name)).begin_scan(filter)
 }
 
 pub fn Cluster.deliver(edit self, message: Message) -> Reaction {
@@ -76,7 +90,11 @@ pub fn Cluster.deliver(edit self, message: Message) -> Reaction {
       Reaction { sent }
     }
     :to_client(name, :reply(reply)) => Reaction { answer: @clients[name].receive(reply) }
-    :to_client(_, :matches(_)) => Reaction {}
+    :to_client(name, :matches(matches)) => match take @clients[name].receive_matches(matches) {
+      none => Reaction {}
+      some(:asks(sent)) => Reaction { sent, advances_scan: true }
+      some(:complete(listing)) => Reaction { advances_scan: true, listing }
+    }
     :to_server(address, body) => {
       @add_spares_up_to(address)
       spec ready = self
@@ -107,7 +125,22 @@ fn Cluster.add_spares_up_to(edit self, address: Address) {
   while @servers.size <= address { @servers.push(Server(@servers.size, @capacity)) }
 }
 
-// The message that a node will send again if no answer comes.
+// Whether a node will try again if no answer comes.
+pub fn Cluster.is_waiting(self, node: Node) -> Bool {
+  if node is :client(name) { return @clients.get(name)?.is_waiting() else false }
+  @unanswered(node) is not none
+}
+
+// Has a node try again, if it's waiting.
+pub fn Cluster.retry(edit self, node: Node) -> List<Message> {
+  claim every sent in result { @admits(sent) }
+  claim identical(self, Cluster { ..old self, clients: @clients })
+
+  if node is :client(name) and edit @clients.get(name) is some(client) { return client.retry() }
+  if @unanswered(node) is some(message) { [message] } else { [] }
+}
+
+// The message that a node will send again if no answer comes. A scan has no one such message.
 pub fn Cluster.unanswered(self, node: Node) -> Message? {
   claim if result is some(message) { @admits(message) }
 

@@ -2,6 +2,7 @@
 // deliver any of them at any time. Each step is checked against the plain model.
 import random
 import ./bucket { Bucket, Request }
+import ./filter { Pattern }
 import ./model { Model, home }
 
 type Trial {
@@ -13,6 +14,19 @@ type Trial {
   // What each request found when it took effect.
   found: Map<(Text, Int), Text?> = Map(),
   values_written: Int = 0,
+  // By client.
+  scans: Map<Text, ScanRecord> = Map(),
+  scans_completed: Int = 0,
+}
+
+// What the model has had since a scan began.
+type ScanRecord {
+  // The scan asks for values that end like this.
+  ending: Text,
+  // The keys that have matched all along, and each record that has matched at any moment.
+  must_list: Set<Key>,
+  may_list: Set<(Key, Text)>,
+  has_met_a_change: Bool,
 }
 
 fn Trial.new(capacity: Capacity, seed: Int) -> Trial {
@@ -22,6 +36,10 @@ fn Trial.new(capacity: Capacity, seed: Int) -> Trial {
 fn Trial.send(edit self, message: Message) {
   @in_flight.push(message)
   @ever_sent.push(message)
+}
+
+fn Trial.retry(edit self, node: Node) {
+  for message in @cluster.retry(node) { @send(message) }
 }
 
 fn Trial.nodes(self) -> List<Node> {
@@ -48,6 +66,36 @@ fn Trial.take_effect(edit self, request: Request) {
   if @found.has((request.client, request.serial)) { return }
   expect @cluster.clients[request.client].open_request == request
   @found[(request.client, request.serial)] = @model.apply(request.key, request.action)
+  for _, edit scan in @scans {
+    if @model.records.get(request.key) is some(value) and value.ends_with(scan.ending) {
+      scan.may_list.add((request.key, value))
+    } else {
+      scan.must_list.swap_remove(request.key)
+    }
+  }
+}
+
+fn Trial.begin_scan(edit self, client: Str, ending: Str) {
+  if @cluster.is_waiting(:client(client)) { return }
+
+  matching = @model.records.filter((_, value) => value.ends_with(ending))
+  @scans[client] = ScanRecord {
+    ending,
+    must_list: Set.of(matching.keys()),
+    may_list: Set.of(matching.into_list()),
+    has_met_a_change: @cluster.coordinator.open_change is not none,
+  }
+
+  for sent in @cluster.begin_scan(client, Filter { values: Pattern("*{ending}") }) { @send(sent) }
+}
+
+fn Trial.check_listing(edit self, listing: Listing) {
+  client = listing.query.client
+  scan = @scans.swap_remove(client) else panic("a scan was answered twice")
+  expect scan.must_list.all(key => listing.records.has(key))
+  expect listing.records.all((key, value) => scan.may_list.has((key, value)))
+  expect scan.has_met_a_change or @cluster.clients[client].believed == @cluster.coordinator.layout
+  @scans_completed += 1
 }
 
 fn Trial.deliver(edit self, message: Message) -> Answer? {
@@ -62,6 +110,11 @@ fn Trial.deliver(edit self, message: Message) -> Answer? {
 
   if reaction.answer is some(answer) {
     expect answer.reply.receipt.found == @found[(answer.request.client, answer.request.serial)]
+  }
+
+  if reaction.listing is some(listing) { @check_listing(listing) }
+  if @cluster.coordinator.open_change is not none {
+    for _, edit scan in @scans { scan.has_met_a_change = true }
   }
 
   // Only the next bucket in the rotation splits.
@@ -100,7 +153,7 @@ fn Trial.deliver(edit self, message: Message) -> Answer? {
 
 fn Trial.begin_any_request(edit self, is_growing: Bool) {
   name = "client{@rng.below(3)}"
-  if @cluster.unanswered(:client(name)) is not none { return }
+  if @cluster.is_waiting(:client(name)) { return }
 
   @values_written += 1
   action: Action = match @rng.below(8) {
@@ -120,7 +173,7 @@ fn Trial.take_any_step(edit self, is_growing: Bool) {
     1 => if not @in_flight.is_empty() { _ = @in_flight.swap_remove(@rng.below(@in_flight.size)) }
     2 => if @rng.choice(@ever_sent) is some(message) { _ = @deliver(message) }
     3 => if @rng.choice(@ever_sent.last_items(20)) is some(message) { _ = @deliver(message) }
-    4..=6 => if @cluster.unanswered(node) is some(message) { @send(message) }
+    4..=6 => @retry(node)
     7..=9 => @begin_any_request(is_growing)
     else => if not @in_flight.is_empty() {
       _ = @deliver(@in_flight.swap_remove(@rng.below(@in_flight.size)))
@@ -128,11 +181,9 @@ fn Trial.take_any_step(edit self, is_growing: Bool) {
   }
 }
 
-// With no more faults, one retry from each node finishes all work. Returns the last answer.
-fn Trial.settle(edit self) -> Answer? {
-  for node in @nodes() {
-    if @cluster.unanswered(node) is some(message) { @send(message) }
-  }
+// Has each node try again, and delivers all that follows. Returns the last answer.
+fn Trial.retry_all(edit self) -> Answer? {
+  for node in @nodes() { @retry(node) }
 
   var last: Answer? = none, deliveries = 0
   while not @in_flight.is_empty() {
@@ -143,7 +194,18 @@ fn Trial.settle(edit self) -> Answer? {
     }
   }
 
+  last
+}
+
+// With no more faults, one retry from each node finishes all work, but for a scan that met a
+// change. That takes one more. Returns the last answer.
+fn Trial.settle(edit self) -> Answer? {
+  last = @retry_all()
   expect @nodes().all(node => @cluster.unanswered(node) is none)
+  expect @scans.all((_, scan) => scan.has_met_a_change)
+
+  if not @scans.is_empty() { _ = @retry_all() }
+  expect @scans.is_empty() and not @nodes().any(node => @cluster.is_waiting(node))
   expect @buckets().size == @cluster.coordinator.layout.bucket_count()
   expect not @model.has_folded_too_far
   last
@@ -182,6 +244,33 @@ test "the rules hold whatever is lost, repeated, reordered or restarted" (
     trial.expect_reachable("client{number % 3}", "{number}")
     trial.expect_reachable("newcomer{number}", "{number}")
   }
+}
+
+// Three of the scanning clients also write. The others only learn the layout from their scans.
+test "scans list what they must and no more, whatever is lost, repeated, reordered or restarted" (
+  seed: Int,
+  capacity: SmallCapacity,
+) {
+  set_time_limit(120s)
+  var trial = Trial(capacity, seed)
+
+  // These stay put, and the adversary's writes make the buckets that they're in split and rejoin.
+  for number in [21, 26, 39, 44] { _ = trial.ask("ann", "{number}", :put("{number}")) }
+  for step in 0..3000 {
+    trial.take_any_step(is_growing: step / 750 % 2 == 0)
+    if trial.rng.below(40) == 0 {
+      trial.begin_scan("client{trial.rng.below(5)}", ["", "", "1", "4"][trial.rng.below(4)])
+    }
+  }
+
+  _ = trial.settle()
+  expect trial.scans_completed > 0
+
+  // However outdated each is by now, a scan of a quiet archive is exact, and changes no server.
+  before = trial.cluster
+  for number in 0..6 { trial.begin_scan("client{number}", "") }
+  _ = trial.settle()
+  expect trial.cluster.coordinator == before.coordinator and trial.cluster.servers == before.servers
 }
 
 // The adversary's own keys are too few to crowd a bucket often.
