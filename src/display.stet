@@ -2,7 +2,7 @@
 import json
 import unicode
 import ./bucket { Bucket, Request }
-import ./client { Answer }
+import ./client { Answer, Listing }
 import ./cluster { Cluster }
 import ./filter { Filter }
 import ./gauge { Tally }
@@ -14,6 +14,7 @@ import ./simulation { News, Simulation }
 pub fn news_line(news: News) -> Text {
   match news {
     :answered(answer) => answer_line(answer)
+    :scanned(listing) => listing_line(listing)
     :overflowed(address) => "bucket {address} overflows"
     :underflowed(address) => "bucket {address} underflows"
     :handed_over(change, keys) => handover_line(change, keys)
@@ -30,7 +31,23 @@ fn answer_line(answer: Answer) -> Text {
   line =
     "{request.client} {request_words(request)}: path {path}, {found_words(reply.receipt.found)}"
   correction = reply.correction else return line
-  "{line}, corrected from {numbers(believed)} to {numbers(correction)}"
+  "{line}, {correction_words(believed, correction)}"
+}
+
+fn listing_line(listing: Listing) -> Text {
+  query = listing.query
+  line = "{query.client} {scan_words(query.filter)}: found {count_records(listing.records.size)}"
+  if listing.corrected == listing.believed { return line }
+  "{line}, {correction_words(listing.believed, listing.corrected)}"
+}
+
+fn correction_words(believed: Layout, corrected: Layout) -> Text {
+  "corrected from {numbers(believed)} to {numbers(corrected)}"
+}
+
+// Each record with its value, in order.
+pub fn record_list(records: Map<Key, Text>) -> List<Text> {
+  records.keys().sorted_by(key_order).map(key => "{key_name(key)}={quoted(records[key])}")
 }
 
 fn handover_line(change: Change, keys: [Key]) -> Text {
@@ -172,9 +189,8 @@ pub fn state(cluster: Cluster) -> Text {
 fn bucket_row(bucket: Bucket, layout: Layout) -> List<Text> {
   address = bucket.place.address
   name = if address == layout.next { "{address} (next)" } else { "{address}" }
-  keys = bucket.records.keys().sorted_by(key_order)
-  records = keys.map(key => "{key_name(key)}={quoted(bucket.records[key])}").join(" ")
-  [name, owned_bits(bucket.place), if keys.is_empty() { "-" } else { records }]
+  records = record_list(bucket.records)
+  [name, owned_bits(bucket.place), if records.is_empty() { "-" } else { records.join(" ") }]
 }
 
 fn owned_bits(place: Place) -> Text {

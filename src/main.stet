@@ -12,9 +12,11 @@ import ./script { Line, Mistake }
 import ./simulation { News, Simulation, Stalled }
 
 // Plays a script on simulated record servers that grow by linear hashing. Its lines are
-// `put CLIENT KEY VALUE`, `get CLIENT KEY`, `delete CLIENT KEY`, `restart server NUMBER`,
-// `restart client NAME`, `restart coordinator` and `show`. A key may have a range, as in
-// page{1..20}, and commands that are joined by `;` start together.
+// `put CLIENT KEY VALUE`, `get CLIENT KEY`, `delete CLIENT KEY`, `scan CLIENT [KEYS [VALUES]]`,
+// `restart server NUMBER`, `restart client NAME`, `restart coordinator` and `show`. A key may have
+// a range, as in page{1..20}, and commands that are joined by `;` start together. A scan lists the
+// records whose whole key matches KEYS and whose whole value matches VALUES, where `*` stands for
+// any run of characters, or none. A pattern that's left out matches everything.
 data Options {
   script: cli.File?,       // the script to play, or else standard input
   capacity: Capacity = 4,  // how many records fit in a bucket
@@ -22,7 +24,7 @@ data Options {
   repeat: Percent = 0,     // the chance that a message comes again later
   crash: Percent = 0,      // the chance that a message's recipient restarts
   seed: Int = 1,           // decides every delay and fault
-  quiet: Bool,             // print only the state
+  quiet: Bool,             // print only the state and scans' answers
   trace: Bool,             // print every message too
 } where not (quiet and trace), "--quiet and --trace can't be used together"
 
@@ -48,7 +50,19 @@ fn read_script(file: cli.File?) -> List<Step> {
 }
 
 fn is_shown(news: News, options: Options) -> Bool {
-  if news is :delivered(_, _) | :lost(_, _) { options.trace } else { not options.quiet }
+  match news {
+    :scanned(_) => true
+    :delivered(_, _) | :lost(_, _) => options.trace
+    else => not options.quiet
+  }
+}
+
+fn print_news(tick: Int, news: News, options: Options, print: fn([u8]) fails io.Error) {
+  time = if options.quiet { "" } else { "{"{tick}".pad_start(6)}  " }
+  print(safe_line(time + display.news_line(news)))
+  if news is :scanned(listing) {
+    for record in display.record_list(listing.records) { print("  {record}\n") }
+  }
 }
 
 fn play(steps: [Step], options: Options, print: fn([u8]) fails io.Error) {
@@ -60,7 +74,7 @@ fn play(steps: [Step], options: Options, print: fn([u8]) fails io.Error) {
       :commands(commands) => {
         if not options.quiet { print(safe_line("> {step.text}")) }
         simulation.run(commands, (tick, news) => if is_shown(news, options) {
-          print(safe_line("{"{tick}".pad_start(6)}  {display.news_line(news)}"))
+          print_news(tick, news, options, print)
         })
       }
     }

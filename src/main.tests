@@ -302,3 +302,246 @@ test "the totals count what --trace marks as lost, whatever fails and whatever i
     expect run_command("--quiet {options}", input: input).stdout.ends_with("\n{totals}\n")
   })
 }
+
+test "a scan takes its turn among its client's commands" with scenarios {
+  input = "scan a; put a 1 x; scan a; put a 1 y; scan a\n"
+  stdout = """
+    a scan: found 0 records
+    a scan: found 1 record
+      1="x"
+    a scan: found 1 record
+      1="y"
+
+    1 record in 1 bucket (level 0, next 0)
+
+    bucket    hash ends in  records
+    0 (next)      anything  1="y"
+
+    client  believes           which is
+    a       (level 0, next 0)  up to date
+
+    overflows 0, splits 0, underflows 0, rejoins 0
+    messages 10, lost 0, repeated 0, restarts 0
+
+    """
+  with_tool(() => {
+    expect run_command("--quiet", input: input) == CommandResult { stdout }
+  })
+}
+
+test "a scan lists every bucket's records in order, and brings its client up to date"
+    with scenarios {
+  input = "put ann \{1..13} old\nscan bob\nscan ann 1*\nget bob 6\n"
+  stdout = """
+    bob scan: found 13 records, corrected from (level 0, next 0) to (level 2, next 3)
+      1="old"
+      2="old"
+      3="old"
+      4="old"
+      5="old"
+      6="old"
+      7="old"
+      8="old"
+      9="old"
+      10="old"
+      11="old"
+      12="old"
+      13="old"
+    ann scan 1*: found 5 records, corrected from (level 2, next 2) to (level 2, next 3)
+      1="old"
+      10="old"
+      11="old"
+      12="old"
+      13="old"
+
+    13 records in 7 buckets (level 2, next 3)
+
+    bucket    hash ends in  records
+    0                  000  8="old"
+    1                  001  1="old" 9="old"
+    2                  010  2="old" 10="old"
+    3 (next)            11  3="old" 7="old" 11="old"
+    4                  100  4="old" 12="old"
+    5                  101  5="old" 13="old"
+    6                  110  6="old"
+
+    client  believes           which is
+    ann     (level 2, next 3)  up to date
+    bob     (level 2, next 3)  up to date
+
+    overflows 6, splits 6, underflows 0, rejoins 0
+    messages 95, lost 0, repeated 0, restarts 0
+
+    """
+  with_tool(() => {
+    expect run_command("--quiet --capacity 2", input: input) == CommandResult { stdout }
+  })
+}
+
+test "a scan's patterns match whole keys and whole values" with scenarios {
+  input = """
+    put ann inv9 unpaid
+    put ann inv10 unsent
+    put ann inv11 paid
+    put ann Inv12 unpaid
+    put ann inv paid  late
+    put ann oldinv1 unpaid
+    scan bob inv* un*
+    scan bob inv*
+    scan bob *v1* paid
+    scan bob *   paid  late\u{20}
+    scan bob inv1
+    scan bob inv?
+    """
+  stdout = """
+    bob scan inv* "un*": found 2 records, corrected from (level 0, next 0) to (level 1, next 1)
+      inv9="unpaid"
+      inv10="unsent"
+    bob scan inv*: found 4 records
+      inv="paid  late"
+      inv9="unpaid"
+      inv10="unsent"
+      inv11="paid"
+    bob scan *v1* "paid": found 1 record
+      inv11="paid"
+    bob scan * "paid  late": found 1 record
+      inv="paid  late"
+    bob scan inv1: found 0 records
+    bob scan inv?: found 0 records
+
+    6 records in 3 buckets (level 1, next 1)
+
+    bucket    hash ends in  records
+    0                   00  inv="paid  late" inv9="unpaid" inv10="unsent" oldinv1="unpaid"
+    1 (next)             1  Inv12="unpaid"
+    2                   10  inv11="paid"
+
+    client  believes           which is
+    ann     (level 1, next 0)  1 bucket too few
+    bob     (level 1, next 1)  up to date
+
+    overflows 2, splits 2, underflows 0, rejoins 0
+    messages 61, lost 0, repeated 0, restarts 0
+
+    """
+  with_tool(() => {
+    expect run_command("--quiet --capacity 2", input: input) == CommandResult { stdout }
+  })
+}
+
+test "a scan finds the records of buckets that have rejoined" with scenarios {
+  input = "put ann \{1..13} old\ndelete ann \{5..13}\nscan cat\nget cat 4\n"
+  stdout = """
+    cat scan: found 4 records, corrected from (level 0, next 0) to (level 2, next 1)
+      1="old"
+      2="old"
+      3="old"
+      4="old"
+
+    4 records in 5 buckets (level 2, next 1)
+
+    bucket    hash ends in  records
+    0                  000  -
+    1 (next)            01  1="old"
+    2                   10  2="old"
+    3                   11  3="old"
+    4                  100  4="old"
+
+    client  believes           which is
+    ann     (level 2, next 1)  up to date
+    cat     (level 2, next 1)  up to date
+
+    overflows 6, splits 6, underflows 2, rejoins 2
+    messages 110, lost 0, repeated 0, restarts 0
+
+    """
+  with_tool(() => {
+    expect run_command("--quiet --capacity 2", input: input) == CommandResult { stdout }
+  })
+}
+
+test "a scan asks again for just the bucket whose server was down" with scenarios {
+  input = "put a 1 x\nput a 2 y\nput a 3 z\nget a 1\nrestart server 1; scan a\n"
+  stdout = """
+    a scan: found 3 records
+      1="x"
+      2="y"
+      3="z"
+
+    3 records in 2 buckets (level 1, next 0)
+
+    bucket    hash ends in  records
+    0 (next)             0  2="y"
+    1                    1  1="x" 3="z"
+
+    client  believes           which is
+    a       (level 1, next 0)  up to date
+
+    overflows 1, splits 1, underflows 0, rejoins 0
+    messages 20, lost 1, repeated 0, restarts 1
+
+    """
+  with_tool(() => {
+    expect run_command("--quiet --capacity 2", input: input) == CommandResult { stdout }
+  })
+}
+
+test "a scan waits for its client's restart, and needs no coordinator" with scenarios {
+  input =
+    "put a 1 x\nput a 2 y\nput a 3 z\nget a 1\nrestart client a; restart coordinator; scan a\n"
+  stdout = """
+    a scan: found 3 records, corrected from (level 0, next 0) to (level 1, next 0)
+      1="x"
+      2="y"
+      3="z"
+
+    3 records in 2 buckets (level 1, next 0)
+
+    bucket    hash ends in  records
+    0 (next)             0  2="y"
+    1                    1  1="x" 3="z"
+
+    client  believes           which is
+    a       (level 1, next 0)  up to date
+
+    overflows 1, splits 1, underflows 0, rejoins 0
+    messages 19, lost 0, repeated 0, restarts 2
+
+    """
+  with_tool(() => {
+    expect run_command("--quiet --capacity 2", input: input) == CommandResult { stdout }
+  })
+}
+
+test "listed records never look alike" with scenarios {
+  input = "put a k\u{1} one\nput a k\u{2} x\u{7f}y\u{200e}z\nput a (lost) z\nscan a\n"
+  stdout = """
+    a scan: found 3 records
+      "k\\u0001"="one"
+      "k\\u0002"="x\\u007fy\\u200ez"
+      "(lost)"="z"
+
+    3 records in 1 bucket (level 0, next 0)
+
+    bucket    hash ends in  records
+    0 (next)      anything  "k\\u0001"="one" "k\\u0002"="x\\u007fy\\u200ez" "(lost)"="z"
+
+    client  believes           which is
+    a       (level 0, next 0)  up to date
+
+    overflows 0, splits 0, underflows 0, rejoins 0
+    messages 8, lost 0, repeated 0, restarts 0
+
+    """
+  with_tool(() => {
+    expect run_command("--quiet", input: input) == CommandResult { stdout }
+  })
+}
+
+test "a brace in a scan's KEYS is a mistake" with scenarios {
+  stderr = "linhash: line 2: a scan's KEYS can't have a brace\n"
+  with_tool(() => {
+    expect run_command("", input: "scan a\nscan a page\{1..3}*\n")
+      == CommandResult { exit_code: 2, stderr }
+  })
+}

@@ -8,7 +8,7 @@ pub type Percent = Int where 0 <= it <= 100, "must be from 0 to 100"
 pub data Faults { lose: Percent = 0, repeat: Percent = 0, crash: Percent = 0 }
 
 // In ticks. A repeat may come long after its request was answered and its bucket split.
-const longest_delay = 5
+pub const longest_delay = 5
 const longest_repeat_delay = 500
 
 pub type Event = arrival(Node, Message) | alarm(Node)
@@ -82,6 +82,10 @@ pub fn Network.next(edit self) -> Event? {
   Scheduled { tick, event, .. } = try @queue.pop(is_earlier)
   @now = tick
   event
+}
+
+pub fn Network.has_event_by(self, tick: Int) -> Bool {
+  @queue.peek() is some(first) and first.tick <= tick
 }
 
 pub fn Network.draw_crash(edit self) -> Crash? {

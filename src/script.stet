@@ -1,12 +1,16 @@
 // Reads the lines of a script. README.md describes them.
 import ./bucket { Action }
+import ./filter { Filter, Pattern }
 import ./layout { Address }
 import ./message { Node }
 
 // The commands on one line start at the same time.
 pub type Line = show | commands(List<Command>)
 
-pub type Command = ask(client: Text, Batch) | restart(Node)
+pub type Command = ask(client: Text, Job) | restart(Node)
+
+// A client does one of these at a time.
+pub type Job = batch(Batch) | scan(Filter)
 
 // The same action on each of some keys in turn.
 pub data Batch { keys: Keys, action: Action }
@@ -22,6 +26,8 @@ pub table Mistake | message: Str {
   bad_put         | "expected put CLIENT KEY VALUE"
   bad_get         | "expected get CLIENT KEY"
   bad_delete      | "expected delete CLIENT KEY"
+  bad_scan        | "expected scan CLIENT [KEYS [VALUES]]"
+  bad_pattern     | "a scan's KEYS can't have a brace"
   bad_restart     | "expected restart server NUMBER, restart client NAME or restart coordinator"
   bad_show        | "show has to be alone on its line"
   bad_range       | "a key may have one range, from low to high, as in page\{1..20}"
@@ -36,7 +42,7 @@ pub fn parse_line(bytes: [u8]) -> Line? {
 }
 
 fn parse_command(command: Str) -> Command {
-  // All that follows the third word stays in one piece, as a put's value.
+  // All that follows the third word stays in one piece, as a put's value or a scan's VALUES.
   words = command.words_n(4)
   match words {
     ["put", client, key, value] => ask(client, key, :put(value))
@@ -45,6 +51,8 @@ fn parse_command(command: Str) -> Command {
     ["get", ..] => fail Mistake.bad_get
     ["delete", client, key] => ask(client, key, :delete)
     ["delete", ..] => fail Mistake.bad_delete
+    ["scan", client, ..] => :ask(client, :scan(parse_filter(words[2..])))
+    ["scan"] => fail Mistake.bad_scan
     ["restart", ..] => :restart(parse_node(words[1..]) else fail Mistake.bad_restart)
     ["show", ..] => fail Mistake.bad_show
     else => fail Mistake.unknown_command
@@ -52,7 +60,13 @@ fn parse_command(command: Str) -> Command {
 }
 
 fn ask(client: Str, key: Str, action: Action) -> Command {
-  :ask(client, Batch { keys: parse_keys(key) else fail Mistake.bad_range, action })
+  :ask(client, :batch(Batch { keys: parse_keys(key) else fail Mistake.bad_range, action }))
+}
+
+fn parse_filter(patterns: [Str]) -> Filter {
+  keys = patterns.first() else return Filter {}
+  if keys.has('{') or keys.has('}') { fail Mistake.bad_pattern }
+  Filter { keys: Pattern(keys), values: patterns.get(1).map(values => Pattern(values)) }
 }
 
 fn parse_node(words: [Str]) -> Node? {

@@ -12,10 +12,18 @@ fn names_in(word: Str) -> List<Text> {
 test "a line may have several commands" {
   put = Batch { keys: :one("motto"), action: :put("we  are #1") }
   expect parse_line(" put ann motto we  are #1 ;restart server 3; restart client bob")
-    == :commands([:ask("ann", put), :restart(:server(3)), :restart(:client("bob"))])
+    == :commands([:ask("ann", :batch(put)), :restart(:server(3)), :restart(:client("bob"))])
   expect parse_line("restart coordinator") == :commands([:restart(:coordinator)])
   expect parse_line("show ") == :show
   expect parse_line(each("", " \t", "# get; put")) is none
+}
+
+test "a scan may have a pattern for keys, and then one for values" {
+  expect parse_line("scan ann") == :commands([:ask("ann", :scan(Filter {}))])
+  expect parse_line(`scan ann inv*; scan bob * 	{1..2}  * `) == :commands([
+    :ask("ann", :scan(Filter { keys: Pattern("inv*") })),
+    :ask("bob", :scan(Filter { keys: Pattern("*"), values: Pattern(`{1..2}  *`) })),
+  ])
 }
 
 test "a range stands for each of its numbers" {
@@ -37,6 +45,8 @@ test "each mistake is named" {
   expect parse_line("put ann a") fails :bad_put
   expect parse_line("get ann a b") fails :bad_get
   expect parse_line("delete a") fails :bad_delete
+  expect parse_line(each("scan", "scan ; get ann a")) fails :bad_scan
+  expect parse_line(each(`scan ann k{1..3}*`, `scan ann { x`, `scan ann *}`)) fails :bad_pattern
   expect parse_line(each("show 1", "get ann a; show")) fails :bad_show
 
   node = each("", "ann", "server -1", "server 4294967296")

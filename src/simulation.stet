@@ -1,13 +1,13 @@
 // Runs a cluster on the simulated network: it carries the messages, keeps each node's retry timer,
 // and takes nodes down and brings them back.
-import ./client { Answer }
+import ./client { Answer, Listing }
 import ./cluster { Cluster }
 import ./gauge { Capacity, Tally }
 import ./key { Key }
 import ./layout { Address }
 import ./message { Change, Message, Node }
-import ./network { Faults, Network }
-import ./script { Batch, Command }
+import ./network { Faults, Network, longest_delay }
+import ./script { Batch, Command, Job }
 
 // In ticks. The wait is longer than an answer takes when nothing fails.
 const retry_wait = 50
@@ -17,6 +17,7 @@ pub const patience = 1_000_000
 // What an onlooker sees.
 pub type News =
   | answered(Answer)
+  | scanned(Listing)
   | overflowed(Address)
   | underflowed(Address)
   | handed_over(Change, List<Key>)
@@ -36,11 +37,13 @@ pub type Simulation {
   // news is told, so that the total can't differ from the trace.
   pub readonly lost: Int = 0,
   // What each client has yet to begin.
-  backlogs: Map<Text, Deque<Batch>> = Map(),
+  backlogs: Map<Text, Deque<Job>> = Map(),
   down: Set<Node> = Set(),
   // When each node that's down comes back, and when each that's waiting tries again.
   alarms: Map<Node, Int> = Map(),
   last_progress: Int = 0,
+  // A scan doesn't wait for spares, so it may be complete before all its messages have arrived.
+  scan_messages_due: Int = 0,
   news: List<News> = [],
 }
   // This is what lets the cluster's claims cover every run.
@@ -58,8 +61,8 @@ pub fn Simulation.run<E>(edit self, commands: [Command], tell: fn(Int, News) fai
   for command in commands {
     match command {
       :restart(node) => @take_down(node)
-      :ask(client, batch) => {
-        @backlogs.get_or_insert(client, Deque()).push_back(batch)
+      :ask(client, job) => {
+        @backlogs.get_or_insert(client, Deque()).push_back(job)
         @begin_next_request(client)
       }
     }
@@ -73,7 +76,7 @@ pub fn Simulation.run<E>(edit self, commands: [Command], tell: fn(Int, News) fai
     }
 
     @news.clear()
-    if @alarms.is_empty() { return }
+    if @alarms.is_empty() and not @network.has_event_by(@scan_messages_due) { return }
     if @network.now - @last_progress > patience { fail Stalled {} }
 
     match @network.next() else panic("an alarm was never scheduled") {
@@ -85,13 +88,20 @@ pub fn Simulation.run<E>(edit self, commands: [Command], tell: fn(Int, News) fai
 
 fn Simulation.begin_next_request(edit self, client: Str) {
   node = Node.client(client)
-  if @down.has(node) or @cluster.unanswered(node) is not none { return }
+  if @down.has(node) or @cluster.is_waiting(node) { return }
 
   edit backlog = @backlogs.get(client) else return
-  batch = backlog.pop_front() else return
-  (name, rest) = batch.keys.split_first()
-  if rest is some(keys) { backlog.push_front(Batch { keys, action: batch.action }) }
-  @send(node, [@cluster.begin(client, Key(name), batch.action)])
+  match backlog.pop_front() else return {
+    :scan(filter) => @send(node, @cluster.begin_scan(client, filter))
+    :batch(batch) => {
+      (name, rest) = batch.keys.split_first()
+      if rest is some(keys) {
+        backlog.push_front(:batch(Batch { keys, action: batch.action }))
+      }
+
+      @send(node, [@cluster.begin(client, Key(name), batch.action)])
+    }
+  }
 }
 
 fn Simulation.arrive(edit self, from: Node, message: Message) {
@@ -109,10 +119,9 @@ fn Simulation.arrive(edit self, from: Node, message: Message) {
   before = @standing_of(node)
   reaction = @cluster.deliver(message)
   @notice_changes(message, before)
-  if reaction.answer is some(answer) {
-    @last_progress = @network.now
-    @news.push(:answered(answer))
-  }
+  if reaction.answer is not none or reaction.advances_scan { @last_progress = @network.now }
+  if reaction.answer is some(answer) { @news.push(:answered(answer)) }
+  if reaction.listing is some(listing) { @news.push(:scanned(listing)) }
 
   if crash == :before_sending { @take_down(node) } else { @send(node, reaction.sent) }
   if node is :client(name) { @begin_next_request(name) }
@@ -124,11 +133,18 @@ fn Simulation.send(edit self, from: Node, messages: [Message]) {
 
   if @cluster.unanswered(from) is some(awaited) {
     if messages.has(awaited) { @set_alarm(from, retry_wait) }
+  } else if @cluster.is_waiting(from) {
+    // It's scanning, and only tries again once it has had nothing more to ask for a while.
+    if not messages.is_empty() { @set_alarm(from, retry_wait) }
   } else {
     @alarms.swap_remove(from)
   }
 
   for message in messages {
+    if message is :to_server(_, :search(_)) | :to_client(_, :matches(_)) {
+      @scan_messages_due = @network.now + longest_delay
+    }
+
     if not @network.send(from, message) { @news.push(:lost(from, message)) }
   }
 }
@@ -145,7 +161,7 @@ fn Simulation.take_down(edit self, node: Node) {
 fn Simulation.wake(edit self, node: Node) {
   @alarms.swap_remove(node)
   if @down.swap_remove(node) { @news.push(:came_up(node)) }
-  if @cluster.unanswered(node) is some(message) { @send(node, [message]) }
+  @send(node, @cluster.retry(node))
   if node is :client(name) { @begin_next_request(name) }
 }
 
