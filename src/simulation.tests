@@ -168,3 +168,119 @@ test "splits and rejoins cost nothing for a value that doesn't move" (seed: Int)
   extra = bytes_to_grow_and_shrink(line, 10_000, seed) - bytes_to_grow_and_shrink(line, 1, seed)
   expect extra == 0
 }
+
+// What a line with one scan found, and what that took.
+data Scanned { listing: Listing, ticks: Int, messages: Int, news: List<News> }
+
+fn Simulation.scan(edit self, line: Str) -> Scanned {
+  (began, sent) = (@network.now, @network.sent)
+  news = @play(line)
+  some(:scanned(listing)) = news.first_where(it => it is :scanned(_)) else panic("no scan ended")
+  Scanned { listing, ticks: @network.now - began, messages: @network.sent - sent, news }
+}
+
+fn Simulation.buckets(self) -> Int { @cluster.coordinator.layout.bucket_count() }
+
+type RecordCount = Int where 1 <= it <= 300
+
+test "a scan costs two messages a bucket, and at most one for each spare that was believed in" (
+  seed: Int,
+  most: RecordCount,
+  deleted: RecordCount,
+) {
+  var simulation = Simulation(1, Faults {}, seed)
+  _ = simulation.play("put ann \{1..{most}} x")
+  _ = simulation.play("scan eve")
+  _ = simulation.play("delete ann \{1..{deleted}}")
+
+  // Eve may believe in too many buckets. Bob believes in one, and the second time he's up to date.
+  for client in ["eve", "bob", "bob", "ann"] {
+    scanned = simulation.scan("scan {client}")
+    spares = max(scanned.listing.believed.bucket_count() - simulation.buckets(), 0)
+    to_spares = scanned.news.count(news => {
+      news is :delivered(_, :to_server(address, _)) and address >= simulation.buckets()
+    })
+
+    expect scanned.messages == 2 * simulation.buckets() + to_spares and to_spares <= spares
+    expect scanned.news.count(news => news is :delivered(_, _)) == scanned.messages
+    expect scanned.listing.records.size == max(most - deleted, 0)
+    expect simulation.cluster.clients[client].believed == simulation.cluster.coordinator.layout
+  }
+}
+
+test "a bucket sends only its matches" {
+  var simulation = Simulation(4, Faults {}, 1)
+  _ = simulation.play(`put ann k{1..99} paid; put bob k{100..120} unpaid`)
+  sent = simulation.scan("scan eve *0 un*").news.flat_map(news => {
+    :delivered(_, :to_client(_, :matches(matches))) = news else return List<Key>()
+    matches.records.keys()
+  })
+
+  expect sent.map(key => key.name).sorted() == ["k100", "k110", "k120"]
+}
+
+test "a scan of a quiet archive is exact and corrects its client, whatever fails" (
+  seed: Int,
+  lose: Chance,
+  repeat: Chance,
+  crash: Chance,
+) {
+  var simulation = Simulation(1, Faults { lose, repeat, crash }, seed)
+  for (line, left) in [(`put ann {1..30} x`, 30), (`delete ann {6..30}`, 5)] {
+    _ = simulation.play(line)
+    before = simulation.cluster.coordinator
+    listing = simulation.scan("scan eve").listing
+    expect listing.records.size == left
+    expect listing.records.all((key, value) => 1 <= key.hash <= left and value == "x")
+    expect listing.corrected == before.layout
+    expect simulation.cluster.coordinator == before
+  }
+}
+
+test "clients that scan while others write miss nothing that stays put" (
+  seed: Int,
+  chance: Chance,
+) {
+  var simulation = Simulation(1, Faults { lose: chance, repeat: chance, crash: chance / 3 }, seed)
+  _ = simulation.play(`put ann still{1..10} x`)
+  scans = List.filled(6, "scan eve still*; scan dan * x").join("; ")
+  for writes in [`put ann {1..20} y; put bob {21..40} y`, `delete ann {1..40}`] {
+    found = simulation.play("{writes}; {scans}").filter_map(news => {
+      :scanned(listing) = news else return none
+      listing.records.size
+    })
+
+    expect found == List.filled(12, 10)
+  }
+}
+
+test "a write doesn't wait for a scan that's held up" {
+  var simulation = Simulation(1, Faults {}, 1)
+  _ = simulation.play(`put ann {0..1} x`)
+  news = simulation.play("restart server 1; scan eve; put ann 0 y")
+  expect news.filter(it => it is :answered(_) | :scanned(_)) is [:answered(_), :scanned(_)]
+}
+
+test "a scan goes on from where it was when its client restarts" {
+  var simulation = Simulation(1, Faults { crash: 5 }, 1)
+  _ = simulation.play(`put ann {1..200} x`)
+  scanned = simulation.scan("scan eve")
+  expect scanned.news.count(news => news is :went_down(:client("eve"))) > 1
+
+  // It never asks again for an answer that it has had.
+  heard = scanned.news.count(news => news is :delivered(_, :to_client("eve", _)))
+  expect heard == simulation.buckets() and scanned.listing.records.size == 200
+}
+
+test "it doesn't give up while a scan is still getting answers" {
+  var simulation = Simulation(1, Faults {}, 1)
+  _ = simulation.play(`put ann {1..120} x`)
+  simulation.network = Network(Faults { lose: 98 }, 1)
+  scanned = simulation.scan("scan eve")
+  expect scanned.ticks > patience and scanned.listing.records.size == 120
+}
+
+test "it gives up on a scan if nothing gets through" {
+  var simulation = Simulation(4, each(Faults { lose: 100 }, Faults { crash: 100 }), 1)
+  expect simulation.play("scan ann") fails Stalled {}
+}
