@@ -2,9 +2,9 @@
 import ./bucket { Action, Request }
 import ./filter { Filter }
 import ./key { Key }
-import ./layout { Layout, one_bucket }
+import ./layout { Hash, Layout, one_bucket }
 import ./message { Matches, Message, Query, Reply, Route }
-import ./scan { Scan }
+import ./scan { Scan, takes_in }
 
 pub type Client {
   pub readonly name: Text,
@@ -79,6 +79,7 @@ pub fn Client.receive(edit self, reply: Reply) -> Answer? {
   }
 
   claim @last_serial == old @last_serial and @name == old @name
+  claim identical(@open_scan, old @open_scan)
 
   request = try @open_request
   if request.serial != reply.receipt.serial { return none }
@@ -104,6 +105,15 @@ pub fn Client.unanswered(self) -> Message? {
 
 pub fn Client.begin_scan(edit self, filter: Filter) -> List<Message> {
   require not @is_waiting()
+  claim @believed == old @believed and @name == old @name
+
+  // It starts from nothing, under a new serial.
+  claim @last_serial == old @last_serial + 1
+  claim @open_scan is some(scan)
+    and scan.query.filter == filter
+    and scan.found.is_empty()
+    and scan.may_send(result)
+    and every hash: Hash { scan.lacks(hash) }
 
   @last_serial += 1
   @open_scan = Scan(Query { client: @name, serial: @last_serial, filter }, @believed)
@@ -112,6 +122,16 @@ pub fn Client.begin_scan(edit self, filter: Filter) -> List<Message> {
 
 // Returns none unless the open scan lacked this answer.
 pub fn Client.receive_matches(edit self, matches: Matches) -> ScanProgress? {
+  claim if old @open_scan is some(before) {
+    follows_matches(before, matches, @open_scan, result)
+  } else {
+    result is none and @open_scan is none
+  }
+
+  claim @believed
+    == if result is some(:complete(listing)) { listing.corrected } else { old @believed }
+  claim identical(self, Client { ..old self, believed: @believed, open_scan: @open_scan })
+
   edit scan = @open_scan else return none
   sent = try scan.receive(matches)
   if not scan.is_complete() { return :asks(sent) }
@@ -130,6 +150,16 @@ pub fn Client.receive_matches(edit self, matches: Matches) -> ScanProgress? {
 
 // What it sends when no answer has come, or when it's back from a restart.
 pub fn Client.retry(edit self) -> List<Message> {
+  claim if old @open_scan is some(before) {
+    @open_scan is some(scan) and scan.has_heard_the_same_as(before) and scan.may_send(result)
+  } else if @open_request is some(open) {
+    @open_scan is none and result is [sent] and is_sent_as_believed(sent, open, @believed)
+  } else {
+    @open_scan is none and result.is_empty()
+  }
+
+  claim identical(self, Client { ..old self, open_scan: @open_scan })
+
   if edit @open_scan is some(scan) { return scan.ask_afresh() }
   if @unanswered() is some(request) { [request] } else { [] }
 }
@@ -146,4 +176,31 @@ spec fn is_sent_as_believed(sent: Message, request: Request, believed: Layout) -
     and asked == request
     and route.path.is_empty()
     and route.known == one_bucket
+}
+
+// An answer is either taken whole or ignored. It crosses off no hashes but its own bucket's, and
+// the scan is only complete once none is left.
+spec fn follows_matches(
+  before: Scan,
+  matches: Matches,
+  after: Scan?,
+  progress: ScanProgress?,
+) -> Bool {
+  match progress {
+    none => after is some(scan)
+      and identical(scan.query, before.query)
+      and identical(scan.found, before.found)
+      and every hash: Hash { not before.lacks(hash) or scan.lacks(hash) }
+    some(:asks(sent)) => after is some(scan)
+      and identical(scan.query, before.query)
+      and takes_in(before, matches, scan.found)
+      and scan.may_send(sent)
+      and every hash: Hash {
+        not before.lacks(hash) or scan.lacks(hash) or matches.place.owns(hash)
+      }
+    some(:complete(listing)) => after is none
+      and listing.query == before.query.value
+      and takes_in(before, matches, listing.records)
+      and every hash: Hash { not before.lacks(hash) or matches.place.owns(hash) }
+  }
 }

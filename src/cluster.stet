@@ -9,11 +9,11 @@ import ./filter { Filter }
 import ./gauge { Capacity, Tally }
 import ./key { Key }
 import ./layout { Address, Layout, Place, growth_readdresses_only_the_next_bucket, place_in }
-import ./message { Change, Message, Node, Route, ToServer }
+import ./message { Change, Message, Node, Query, Route, Search, ToServer }
 import ./routing {
   corrections_mend_the_mistake, corrections_never_overshoot, every_bucket_can_correct, hop,
 }
-import ./server { Server, handles, owns, without_report }
+import ./server { Server, handles, match_in, owns, without_report }
 
 pub type Cluster {
   pub readonly capacity: Capacity,
@@ -78,6 +78,22 @@ pub fn Cluster.deliver(edit self, message: Message) -> Reaction {
       and routes(self, address, body, without_report(result.sent))
   }
 
+  claim if message is :to_server(_, :search(search)) {
+    every key: Key { tells_truly(self, search.query.value, result.sent, key) }
+  }
+
+  // A scan's messages change no bucket, and count toward no split or rejoin.
+  claim if message is :to_server(_, :search(_)) | :to_client(_, :matches(_)) {
+    identical(@coordinator, old @coordinator)
+      and (every sent in result.sent {
+        sent is :to_server(_, :search(_)) | :to_client(_, :matches(_))
+      })
+      and every address: Address {
+        identical(holding(@servers, address), holding(old @servers, address))
+          and counted_by(@servers, address) == counted_by(old @servers, address)
+      }
+  }
+
   claim every sent in result.sent { @admits(sent) }
   claim every earlier: Message {
     if (old self).admits(earlier) { @admits(earlier) }
@@ -105,6 +121,12 @@ pub fn Cluster.deliver(edit self, message: Message) -> Reaction {
       }
 
       proof a_settled_server_routes(ready, address, body, without_report(sent), self)
+      if body is :search(search) {
+        prove every key: Key { tells_truly(self, search.query.value, sent, key) } by {
+          a_server_tells_truly(ready, address, search, sent, self, key)
+        }
+      }
+
       Reaction { sent }
     }
   }

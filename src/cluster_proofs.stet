@@ -177,3 +177,17 @@ proof fn a_settled_server_routes(
     }
   }
 }
+
+proof fn a_server_tells_truly(
+  before: Cluster,
+  address: Address,
+  search: Search,
+  sent: [Message],
+  after: Cluster,
+  key: Key,
+) {
+  require is_server_step(before, address, :search(search), sent, after)
+  claim tells_truly(after, search.query.value, sent, key)
+
+  only_the_keeper_owns(after, key, address)
+}

@@ -178,6 +178,23 @@ spec fn routes(after: Cluster, address: Address, body: ToServer, sent: [Message]
     }
 }
 
+// An answer to a search has the archive's very record for each key that its place owns, if that
+// matches, and has no other. So a record can't be elsewhere while an answer crosses off its hash.
+spec fn tells_truly(cluster: Cluster, query: Query, sent: [Message], key: Key) -> Bool {
+  every message in sent {
+    if message is :to_client(name, :matches(matches)) {
+      name == query.client
+        and matches.serial == query.serial
+        and if matches.place.owns(key.hash) {
+          cluster.keeper(key) is some(bucket)
+            and matches.records.get(key) == match_in(bucket, query.filter, key)
+        } else {
+          not matches.records.has(key)
+        }
+    }
+  }
+}
+
 // Every key has a bucket, and no other server's bucket has its record.
 pub proof fn each_record_is_in_one_bucket(cluster: Cluster, key: Key, address: Address) {
   spec bucket = holding(cluster.servers, address).bucket

@@ -22,6 +22,7 @@ pub fn Place.owns(self, hash: Hash) -> Bool { low_bits(hash, @level) == @address
 // The two places that a split makes of this one.
 pub fn Place.halves(self) -> (Place, Place) {
   require @level < 32
+  claim every hash: Hash { @owns(hash) == (result.0.owns(hash) or result.1.owns(hash)) }
 
   level = @level + 1
   (Place { address: @address, level }, Place { address: @address + (1 << @level), level })

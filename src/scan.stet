@@ -2,7 +2,7 @@
 // is saved, so a restart loses only the answers that come meanwhile.
 import ./gaps { Gaps }
 import ./key { Key }
-import ./layout { Layout, Place, one_bucket }
+import ./layout { Hash, Layout, Place, one_bucket }
 import ./message { Matches, Message, Query, Search }
 import ./routing
 
@@ -26,17 +26,47 @@ pub type Scan {
   allowance: Size = 0,
 }
 
+pub spec fn Scan.lacks(self, hash: Hash) -> Bool { @gaps.lacks(hash) }
+
+// It sends nothing but searches, and each has its own query.
+pub spec fn Scan.may_send(self, sent: [Message]) -> Bool {
+  every message in sent {
+    message is :to_server(_, :search(search)) and search.query.value == @query.value
+  }
+}
+
+// All that it has heard is as it was, though it may have asked for more.
+pub spec fn Scan.has_heard_the_same_as(self, earlier: Scan) -> Bool {
+  identical(self, Scan { ..earlier, unasked: @unasked, asked: @asked, allowance: @allowance })
+}
+
+// The answer is to this very scan, and all of its records have been added to what was found.
+pub spec fn takes_in(before: Scan, matches: Matches, found: Map<Key, Text>) -> Bool {
+  matches.serial == before.query.serial and every key: Key {
+    found.get(key) == (matches.records.get(key) else before.found.get(key))
+  }
+}
+
 pub fn Scan.new(take query: Query, believed: Layout) -> Scan {
+  claim result.query.value == query and result.found.is_empty()
+  claim every hash: Hash { result.lacks(hash) }
+
   gaps = Gaps(believed)
   var unasked = Deque<Place>()
   for part in gaps.list() { unasked.push_back(part) }
   Scan { query: Frozen.of(query), gaps, unasked }
 }
 
-pub fn Scan.is_complete(self) -> Bool { @gaps.is_empty() }
+pub fn Scan.is_complete(self) -> Bool {
+  claim every hash: Hash { not (result and @lacks(hash)) }
+
+  @gaps.is_empty()
+}
 
 // Starts asking for what it lacks. Any search that's still unanswered is taken to be lost.
 pub fn Scan.ask_afresh(edit self) -> List<Message> {
+  claim @may_send(result) and @has_heard_the_same_as(old self)
+
   while @asked.pop() is some(part) { @unasked.push_front(part) }
   @allowance = first_searches
   @ask_more()
@@ -44,6 +74,20 @@ pub fn Scan.ask_afresh(edit self) -> List<Message> {
 
 // Returns the searches that an answer leads to, or none if it's a repeat or is for another scan.
 pub fn Scan.receive(edit self, matches: Matches) -> List<Message>? {
+  claim identical(@query, old @query)
+  claim if result is some(sent) {
+    takes_in(old self, matches, @found) and @may_send(sent)
+  } else {
+    identical(@found, old @found)
+  }
+
+  // Only the answer of the bucket that owns a hash crosses it off.
+  claim every hash: Hash {
+    if (old self).lacks(hash) {
+      @lacks(hash) or (result is not none and matches.place.owns(hash))
+    }
+  }
+
   if matches.serial != @query.serial { return none }
   for part in try @gaps.fill(matches.place) { @unasked.push_back(part) }
   for key, value in matches.records { @found[key] = value }
@@ -53,6 +97,8 @@ pub fn Scan.receive(edit self, matches: Matches) -> List<Message>? {
 }
 
 fn Scan.ask_more(edit self) -> List<Message> {
+  claim @may_send(result) and @has_heard_the_same_as(old self)
+
   var sent = List<Message>()
   while @allowance > 0 and @unasked.pop_front() is some(part) {
     if not @gaps.has(part) { continue }
