@@ -18,11 +18,7 @@ pub fn Gaps.new(layout: Layout) -> Gaps {
   claim every hash: Hash { result.lacks(hash) }
 
   var parts = Set<Place>()
-  for address in 0..layout.bucket_count() {
-    invariant every earlier in 0..address { parts.has(layout.place_of(earlier)) }
-
-    parts.add(layout.place_of(address))
-  }
+  for address in 0..layout.bucket_count() { parts.add(layout.place_of(address)) }
 
   prove every hash: Hash {
     parts.has(layout.place_of(layout.address_of(hash)))
