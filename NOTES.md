@@ -51,6 +51,8 @@
   request, it ignores the scan, which asks again.
 - A scan that a split or a rejoin overlapped leaves its client with the largest layout that the
   answers implied, which may be out of date either way.
+- A line goes on until its scans' messages have arrived, even those to spares, but not for repeats.
+  One of those may still restart a client just after its scan, so that it forgets the correction.
 - A client is never forgotten, since a message may come however late.
 - A node saves each step whole, before it sends that step's messages. Disks are never lost or torn,
   and a node always comes back.

@@ -24,6 +24,7 @@ the key had just before. A run ends by showing each bucket's records and what ea
 |-|-|
 | `put CLIENT KEY VALUE` | Stores a record. Any word names a client, and the value may be several words. |
 | `get CLIENT KEY`, `delete CLIENT KEY` | Reads or removes one. |
+| `scan CLIENT [KEYS [VALUES]]` | Lists the records that match. |
 | `restart server NUMBER`, `restart client NAME`, `restart coordinator` | Takes a node down for a while. |
 | `show` | Prints the buckets and the clients' beliefs. |
 | `# …` | A comment, on a line of its own. |
@@ -40,6 +41,36 @@ Commands that are joined by `;` start together, and a line runs until every node
 `--help` lists the options, and the same script and options always give the same run. It exits with
 2 for a mistake in either, with 1 if so much fails that nothing gets done, and with 3 if its output
 can't be written.
+
+## Scans
+
+`scan CLIENT [KEYS [VALUES]]` finds the records whose whole key matches the pattern KEYS and whose
+whole value matches VALUES. In a pattern, `*` stands for any run of characters, or none, and every
+other character for itself. One that's left out matches everything. KEYS is one word, with no brace,
+and VALUES is read as a put's value is. A scan takes its turn among its client's commands.
+
+Its answer is printed once it's complete, even with `--quiet`. This is for `scan bob inv* un*`:
+
+        74  bob scan inv* "un*": found 2 records, corrected from (level 0, next 0) to (level 1, next 1)
+      inv9="unpaid"
+      inv10="unsent"
+
+Records are ordered and quoted as `show` has them. Inside quotes, a character that's unsafe to show
+is escaped, as in `\u007f`.
+
+The client asks the buckets side by side. Each answers with its matches and the hashes that it owns,
+which shows the client any buckets that it didn't know of. The scan is complete when every hash has
+been answered for, and after a loss or a restart it only asks for those that it lacks. Unless a
+split or a rejoin overlapped the scan, that leaves the client exactly up to date.
+
+Other requests, splits and rejoins go on meanwhile, so a scan isn't a snapshot. It lists every
+record that matches from its start to its end. One that's written meanwhile may be listed with any
+matching value that it had during the scan, or left out if at some moment it was absent or didn't
+match.
+
+When nothing fails or changes, a scan costs two messages for each bucket, and at most one for each
+spare that the client believed in. For 100,000 records, a new client takes about 110 ticks, or about
+50,000 with `--lose 20 --repeat 20 --crash 5`.
 
 ## At scale
 
@@ -72,6 +103,10 @@ deliver no others.
   one change that's open. That splits the next bucket in the rotation, or rejoins the newest.
 - **Reports.** The coordinator never hears of more overflows or underflows than a server has
   counted, and until it has heard of them all, that server has a report to repeat.
+- **A bucket's answer to a scan is true when it's sent.** It has every matching record in the
+  archive whose hash it answers for, with its value at that moment, and no other record.
+- **A scan changes nothing.** Its messages change no bucket, no count of overflows or underflows and
+  nothing at the coordinator, and they lead to no messages but a scan's.
 
 ### Of each node, for any message
 
@@ -91,8 +126,11 @@ deliver no others.
   server only holds a request back while its parcel is unacknowledged, and then forwards it, unless
   a restart has lost it.
 - **Clients.** A client sends each request, and each retry, where its two numbers say, and never
-  reuses a serial. Only a restart or the answer to its open request changes those numbers, and it
-  always takes that answer's correction.
+  reuses a serial. Only a restart, the answer to its open request or the end of its scan changes
+  those numbers, and it always takes a request's correction.
+- **Gathering a scan.** A scan begins with no records, and isn't complete until every hash has been
+  answered for. It takes an answer's records whole or not at all, never drops a key that it has
+  found, and takes nothing from an answer that has another scan's serial.
 
 ### Where the proofs stop
 
@@ -104,10 +142,13 @@ is proved about progress.
 
 ## What's only tested
 
-- That all work finishes once the faults stop, including requests that meet an open change, and that
-  the simulation passes on what each node sends and wakes it to try again.
+- That all work finishes once the faults stop, including requests and scans that meet an open
+  change, and that the simulation passes on what each node sends and wakes it to try again.
 - That what a client is told is what its own request found, from end to end, and so that no new
   request is taken for a repeat.
+- That a scan, from end to end, lists all that it must and only values from its own time. The proofs
+  above cover each step, but aren't joined into one.
+- Which records a pattern matches, what a scan costs, and that it leaves its client up to date.
 - That, from end to end, a rejoin that overflows is undone before any other rejoin.
 - That a range does what its keys do when they're written out, that a value keeps its spacing from
   the script to a get's answer, and that the totals count every lost message, as `--trace` shows it.
@@ -116,13 +157,15 @@ is proved about progress.
 src/model.tests is a plain archive that does its own addressing, and its own counting of overflows
 and underflows. src/cluster.tests runs several clients at once against an adversary that loses,
 reorders and replays messages and restarts nodes, and compares the buckets and the counts with that
-model after each delivery. src/simulation.tests has it predict each split and rejoin under faults.
-test/run.sh takes 100,000 records through every kind of fault, and test/splits.sh checks the splits
-for 20,000 against a model of its own.
+model after each delivery, and each scan with all that the model held while it ran.
+src/simulation.tests has the model predict each split and rejoin under faults. test/run.sh takes
+100,000 records through every kind of fault, test/scan.sh scans as many, and test/splits.sh checks
+the splits for 20,000 against a model of its own.
 
 ## The code
 
 The nodes' rules are in src/server.stet, src/client.stet and src/coordinator.stet, and
 src/message.stet has the protocol. They rest on the arithmetic in src/layout.stet and
-src/routing.stet, and know nothing of the simulation. src/server_rules.stet and
-src/cluster_rules.stet state what's proved of a server and of the cluster.
+src/routing.stet, and know nothing of the simulation. A client's open scan is in src/scan.stet, the
+hashes that it lacks in src/gaps.stet, and its patterns in src/filter.stet. src/server_rules.stet
+and src/cluster_rules.stet state what's proved of a server and of the cluster.
