@@ -181,6 +181,10 @@ fn Simulation.scan(edit self, line: Str) -> Scanned {
 
 fn Simulation.buckets(self) -> Int { @cluster.coordinator.layout.bucket_count() }
 
+fn is_delivery_for_scan(news: News) -> Bool {
+  news is :delivered(_, :to_server(_, :search(_)) | :to_client(_, :matches(_)))
+}
+
 type RecordCount = Int where 1 <= it <= 300
 
 test "a scan costs two messages a bucket, and at most one for each spare that was believed in" (
@@ -198,14 +202,24 @@ test "a scan costs two messages a bucket, and at most one for each spare that wa
     scanned = simulation.scan("scan {client}")
     spares = max(scanned.listing.believed.bucket_count() - simulation.buckets(), 0)
     to_spares = scanned.news.count(news => {
-      news is :delivered(_, :to_server(address, _)) and address >= simulation.buckets()
+      news is :delivered(_, :to_server(address, :search(_))) and address >= simulation.buckets()
     })
 
     expect scanned.messages == 2 * simulation.buckets() + to_spares and to_spares <= spares
-    expect scanned.news.count(news => news is :delivered(_, _)) == scanned.messages
+
+    // Every one of them arrives before the line ends.
+    expect scanned.news.count(is_delivery_for_scan) == scanned.messages
     expect scanned.listing.records.size == max(most - deleted, 0)
     expect simulation.cluster.clients[client].believed == simulation.cluster.coordinator.layout
   }
+}
+
+test "a scan's cost is the same when an earlier line's message is still on its way" {
+  var simulation = Simulation(1, Faults {}, 32513)
+  for line in [`put ann {1..2} x`, "scan eve", `delete ann {1..2}`] { _ = simulation.play(line) }
+  scanned = simulation.scan("scan eve")
+  expect scanned.news.first() is some(:delivered(:coordinator, _))
+  expect scanned.messages == 3 and scanned.news.count(is_delivery_for_scan) == 3
 }
 
 test "a bucket sends only its matches" {
