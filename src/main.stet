@@ -58,8 +58,8 @@ fn is_shown(news: News, options: Options) -> Bool {
 }
 
 fn print_news(tick: Int, news: News, options: Options, print: fn([u8]) fails io.Error) {
-  time = if options.quiet { "" } else { "{"{tick}".pad_start(6)}  " }
-  print(safe_line(time + display.news_line(news)))
+  line = display.news_line(news)
+  print(safe_line(if options.quiet { line } else { "{"{tick}".pad_start(6)}  {line}" }))
   if news is :scanned(listing) {
     for record in display.record_list(listing.records) { print("  {record}\n") }
   }
