@@ -1,8 +1,7 @@
 # Notes
 
 ## Open questions about the spec
-- **Should the message for an unknown command name `scan`?** It still says "expected put, get, delete,
-  restart or show", since a script with no scan has to print just what it did before there were scans.
+None.
 
 ## Rules that must always hold
 1. Every stored record can be reached by every client, however outdated its two numbers are.
@@ -24,6 +23,10 @@
 12. Each listed record matches, and had that value at some moment during that scan. A late answer to
     an earlier scan never shows in a later one.
 13. A scan changes no record, and causes no split or rejoin. Nothing but its own client waits for it.
+14. Retiring a client changes no record and no other client's belief, and causes no split or rejoin.
+15. A client that takes a retired client's name is a new client. None of its requests is taken for a
+    repeat of the old one's, and no answer to the old one answers or corrects it. Rules 6 and 12 hold
+    across the two.
 
 ## Other rules
 - A bucket never refuses a record. `--capacity` only decides when it overflows.
@@ -53,7 +56,14 @@
   answers implied, which may be out of date either way.
 - A line goes on until its scans' messages have arrived, even those to spares, but not for repeats.
   One of those may still restart a client just after its scan, so that it forgets the correction.
-- A client is never forgotten, since a message may come however late.
+- Buckets aren't told that a client has retired. They keep the latest receipt for each name for good,
+  since a message may come however late, and may still answer a late copy of a request or a search.
+- A message that comes to a name that no client has is lost, and restarts nothing. If a new client
+  has the name, a late answer to the old one reaches it and is ignored, though like any message it
+  may restart it. `--trace` shows that message with the number that the old client gave it.
+- A client starts, and joins the table, when its first request or scan begins.
+- `restart client NAME` doesn't wait its turn, so it takes down whoever has the name at that moment.
+  If nobody does, it starts no client, but one that's to start under that name waits until it's back.
 - A node saves each step whole, before it sends that step's messages. Disks are never lost or torn,
   and a node always comes back.
 - A restart loses a client's two numbers, a server's held requests and its memory of which reports
@@ -63,9 +73,9 @@
   50. The run gives up after 1,000,000 with no request answered, no part of a scan newly answered
   and no split or rejoin begun. It then shows no state. Very slow progress, as with `--lose 95`, can
   end that way too.
-- In the totals, `lost` counts messages that the network dropped or that came to a node that was
-  down. A repeat that's lost counts too, though `messages` leaves repeats out. `repeated` includes
-  repeats that were still on their way at the end.
+- In the totals, `lost` counts messages that the network dropped, or that came to a node that was
+  down or a name that no client had. A repeat that's lost counts too, though `messages` leaves
+  repeats out. `repeated` includes repeats that were still on their way at the end.
 - Hashes have 32 bits. A key that's a number below 2^64 keeps its low 32, and any other gets XXH32.
 - The output quotes values as JSON does, and escapes every other character that's unsafe to show in
   the same way, as in `\u007f`. It quotes a key that has such a character or a `"`, or is `nothing`
