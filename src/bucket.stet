@@ -4,16 +4,21 @@ import ./layout { Layout, Place }
 
 pub type Action = get | put(Text) | delete
 
-// A client has one request open at a time, and numbers them from 1.
-pub data Request { client: Text, serial: Int, key: Key, action: Action }
+// A client has one request open at a time, and numbers them from 1. It has a higher session than
+// any client that started before it, so a name's serials go on rising when a new client takes it.
+pub data Serial { session: Int, number: Int }
+
+pub Serial is Ordered
+
+pub data Request { client: Text, serial: Serial, key: Key, action: Action }
 
 // Shows that a request was carried out. `found` is the value that its key had just before.
-pub data Receipt { serial: Int, found: Text? }
+pub data Receipt { serial: Serial, found: Text? }
 
 pub type Bucket {
   pub readonly place: Place,
   pub readonly records: Map<Key, Text>,
-  // The latest receipt for each client. These go wherever the records go, since a late copy of a
+  // The latest receipt for each name. These go wherever the records go, since a late copy of a
   // request is forwarded to its key's new bucket. So many buckets share one, and the value in it.
   pub readonly receipts: Map<Text, Frozen<Receipt>>,
 }
@@ -26,7 +31,7 @@ pub fn Bucket.first() -> Bucket {
   Bucket { place: Place { address: 0, level: 0 }, records: Map(), receipts: Map() }
 }
 
-pub fn Bucket.has_served(self, client: Str, serial: Int) -> Bool {
+pub fn Bucket.has_served(self, client: Str, serial: Serial) -> Bool {
   @receipts.get(client) is some(receipt) and receipt.serial >= serial
 }
 

@@ -1,7 +1,7 @@
 import ./layout { one_bucket }
 
-fn Bucket.ask(edit self, serial: Int, name: Str, action: Action) -> Receipt {
-  @serve(Request { client: "ann", serial, key: Key(name), action })
+fn Bucket.ask(edit self, number: Int, name: Str, action: Action, session: Int = 1) -> Receipt {
+  @serve(Request { client: "ann", serial: Serial { session, number }, key: Key(name), action })
 }
 
 fn Bucket.names(self) -> List<Text> { @records.map((key, _) => key.name).sorted() }
@@ -18,8 +18,9 @@ test "each request finds the value that the one before it left" {
 test "a repeated request gets the answer that it got the first time" {
   var bucket = Bucket.first()
   _ = bucket.ask(1, "a", :put("x"))
-  expect bucket.ask(2, "a", :delete) == Receipt { serial: 2, found: "x" }
-  expect bucket.ask(2, "a", :delete) == Receipt { serial: 2, found: "x" }
+  receipt = Receipt { serial: Serial { session: 1, number: 2 }, found: "x" }
+  expect bucket.ask(2, "a", :delete) == receipt
+  expect bucket.ask(2, "a", :delete) == receipt
 }
 
 test "a split moves the records whose next bit is set, and a rejoin brings them back" {
@@ -38,6 +39,17 @@ test "a late put doesn't revive a record that was deleted in the other half" {
   _ = newest.ask(1, "1", :put("x"))
   _ = newest.ask(2, "1", :delete)
   bucket.rejoin(newest, one_bucket)
-  expect bucket.ask(1, "1", :put("x")).serial == 2
+  expect bucket.ask(1, "1", :put("x")).serial == Serial { session: 1, number: 2 }
   expect bucket.records.is_empty()
+}
+
+test "a later session's first request is new, and an earlier session's last is then a repeat" {
+  var bucket = Bucket.first()
+  _ = bucket.ask(9, "1", :put("x"))
+  var newest = bucket.split(one_bucket)
+  expect newest.ask(1, "1", :delete, session: 2).found == "x"
+
+  bucket.rejoin(newest, one_bucket)
+  expect bucket.ask(9, "1", :put("x")).serial == Serial { session: 2, number: 1 }
+  expect bucket.records.is_empty() and bucket.receipts.size == 1
 }

@@ -1,5 +1,5 @@
 // The rules that each client follows. It has two numbers, and only corrections change them.
-import ./bucket { Action, Request }
+import ./bucket { Action, Request, Serial }
 import ./filter { Filter }
 import ./key { Key }
 import ./layout { Hash, Layout, one_bucket }
@@ -12,7 +12,7 @@ pub type Client {
   pub readonly believed: Layout = one_bucket,
   pub readonly open_request: Request? = none,
   pub readonly open_scan: Scan? = none,
-  last_serial: Int = 0,
+  pub readonly last_serial: Serial,
 }
   claim if @open_request is some(request) {
     request.client == @name and request.serial == @last_serial
@@ -31,10 +31,10 @@ pub data Listing { query: Query, records: Map<Key, Text>, believed: Layout, corr
 // What comes of an answer that a scan lacked.
 pub type ScanProgress = asks(List<Message>) | complete(Listing)
 
-pub fn Client.new(name: Str) -> Client {
+pub fn Client.new(name: Str, session: Int) -> Client {
   claim result.believed.bucket_count() == 1 and not result.is_waiting()
 
-  Client { name }
+  Client { name, last_serial: Serial { session, number: 0 } }
 }
 
 pub fn Client.is_waiting(self) -> Bool { @open_request is not none or @open_scan is not none }
@@ -51,13 +51,13 @@ pub fn Client.begin(edit self, key: Key, action: Action) -> Message {
   claim @believed == old @believed and @name == old @name
 
   // It asks for what it was told to, under a new serial.
-  claim @last_serial == old @last_serial + 1
+  claim is_next(old @last_serial, @last_serial)
   claim @open_request is some(open)
     and open.key == key
     and open.action == action
     and is_sent_as_believed(result, open, @believed)
 
-  @last_serial += 1
+  @last_serial.number += 1
   request = Request { client: @name, serial: @last_serial, key, action }
   @open_request = request
   @addressed(request)
@@ -108,14 +108,14 @@ pub fn Client.begin_scan(edit self, filter: Filter) -> List<Message> {
   claim @believed == old @believed and @name == old @name
 
   // It starts from nothing, under a new serial.
-  claim @last_serial == old @last_serial + 1
+  claim is_next(old @last_serial, @last_serial)
   claim @open_scan is some(scan)
     and scan.query.filter == filter
     and scan.found.is_empty()
     and scan.may_send(result)
     and every hash: Hash { scan.lacks(hash) }
 
-  @last_serial += 1
+  @last_serial.number += 1
   @open_scan = Scan(Query { client: @name, serial: @last_serial, filter }, @believed)
   @retry()
 }
@@ -166,6 +166,10 @@ pub fn Client.retry(edit self) -> List<Message> {
 
 fn Client.addressed(self, request: Request) -> Message {
   :to_server(@believed.address_of(request.key.hash), :request(request, Route {}))
+}
+
+spec fn is_next(last: Serial, next: Serial) -> Bool {
+  next.session == last.session and next.number == last.number + 1
 }
 
 // A request goes where the client's two numbers say. It carries neither of them, so a correction

@@ -21,6 +21,8 @@ pub type Cluster {
   // By address. A spare is added when a message first needs it.
   pub readonly servers: List<Server>,
   pub readonly clients: Map<Text, Client>,
+  // How many clients have ever started.
+  sessions: Int = 0,
 }
   claim @servers.size > 0 and every address, server in @servers { server.address == address }
   claim every server in @servers { server.gauge.capacity == @capacity }
@@ -55,18 +57,27 @@ pub fn Cluster.new(capacity: Capacity) -> Cluster {
   Cluster { capacity, coordinator: Coordinator(), servers: [Server(0, capacity)], clients: Map() }
 }
 
-// Has a client begin a request. A name that hasn't been used before is a new client.
+// Has a client begin a request. A name that no client has starts a new one.
 pub fn Cluster.begin(edit self, name: Str, key: Key, action: Action) -> Message {
-  claim @admits(result) and identical(self, Cluster { ..old self, clients: @clients })
+  claim @admits(result)
+  claim identical(self, Cluster { ..old self, clients: @clients, sessions: @sessions })
 
-  @clients.get_or_insert(name, Client(name)).begin(key, action)
+  @start_if_free(name)
+  @clients[name].begin(key, action)
 }
 
 pub fn Cluster.begin_scan(edit self, name: Str, filter: Filter) -> List<Message> {
   claim every sent in result { @admits(sent) }
-  claim identical(self, Cluster { ..old self, clients: @clients })
+  claim identical(self, Cluster { ..old self, clients: @clients, sessions: @sessions })
 
-  @clients.get_or_insert(name, Client(name)).begin_scan(filter)
+  @start_if_free(name)
+  @clients[name].begin_scan(filter)
+}
+
+fn Cluster.start_if_free(edit self, name: Str) {
+  if @clients.has(name) { return }
+  @sessions += 1
+  @clients[name] = Client(name, @sessions)
 }
 
 pub fn Cluster.deliver(edit self, message: Message) -> Reaction {

@@ -1,7 +1,7 @@
 // Runs whole clusters against an adversary, which keeps every message that was ever sent and may
 // deliver any of them at any time. Each step is checked against the plain model.
 import random
-import ./bucket { Bucket, Request }
+import ./bucket { Bucket, Request, Serial }
 import ./filter { Pattern }
 import ./model { Model, home }
 
@@ -12,7 +12,7 @@ type Trial {
   ever_sent: List<Message> = [],
   model: Model,
   // What each request found when it took effect.
-  found: Map<(Text, Int), Text?> = Map(),
+  found: Map<(Text, Serial), Text?> = Map(),
   values_written: Int = 0,
   // By client.
   scans: Map<Text, ScanRecord> = Map(),

@@ -69,7 +69,7 @@ fn message_line(from: Node, message: Message) -> Text {
     :to_coordinator(:done(change, tally)) =>
       "done with {change_name(change)}, whose taker has had {tally_words(tally)}"
     :to_server(_, :request(request, _)) =>
-      "{request.client}'s request {request.serial}, {request_words(request)}"
+      "{request.client}'s request {request.serial.number}, {request_words(request)}"
     :to_server(_, :search(search)) => search_words(search)
     :to_server(_, :noted(tally)) => "noted {tally_words(tally)}"
     :to_server(_, :order(change)) => "order {change_name(change)}"
@@ -78,7 +78,7 @@ fn message_line(from: Node, message: Message) -> Text {
     :to_server(_, :received(change, tally)) =>
       "received the records for {change_name(change)}, and has had {tally_words(tally)}"
     :to_client(_, :reply(reply)) =>
-      "reply {reply.receipt.serial}, {found_words(reply.receipt.found)}"
+      "reply {reply.receipt.serial.number}, {found_words(reply.receipt.found)}"
     :to_client(_, :matches(matches)) => matches_words(matches)
   }
 
@@ -141,12 +141,13 @@ fn scan_words(filter: Filter) -> Text {
 
 fn search_words(search: Search) -> Text {
   query = search.query
-  "{query.client}'s request {query.serial} for bucket {search.address}, {scan_words(query.filter)}"
+  request = "{query.client}'s request {query.serial.number}"
+  "{request} for bucket {search.address}, {scan_words(query.filter)}"
 }
 
 fn matches_words(matches: Matches) -> Text {
   found = count_records(matches.records.size)
-  "reply {matches.serial}, found {found} where the hash ends in {owned_bits(matches.place)}"
+  "reply {matches.serial.number}, found {found} where the hash ends in {owned_bits(matches.place)}"
 }
 
 fn found_words(found: Text?) -> Text {

@@ -1,4 +1,5 @@
 import printf
+import ./bucket { Serial }
 import ./layout { one_bucket }
 
 // These are made of the output's own words and punctuation.
@@ -7,7 +8,7 @@ const values: List<Text> = ["x", `x"`, `x\`, `x\"`, `x="x`, `x" b="x`, `x\" b=\"
 
 fn Bucket.with_record(take self, name: Str, value: Str) -> Bucket {
   var bucket = self
-  serial = bucket.records.size + 1
+  serial = Serial { session: 1, number: bucket.records.size + 1 }
   _ = bucket.serve(Request { client: "ann", serial, key: Key(name), action: :put(value) })
   bucket
 }

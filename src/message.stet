@@ -6,7 +6,7 @@
 // carry the taker's tally, so the coordinator learns what a change did before it begins the next.
 //
 // A scan takes two messages for each bucket: the client's search, and the bucket's matches.
-import ./bucket { Bucket, Receipt, Request }
+import ./bucket { Bucket, Receipt, Request, Serial }
 import ./filter { Filter }
 import ./gauge { Tally }
 import ./key { Key }
@@ -38,14 +38,14 @@ pub data Route { path: List<Address> = [], known: Layout = one_bucket }
 pub data Reply { receipt: Receipt, path: List<Address>, correction: Layout? }
 
 // What a scan is after. A client numbers its scans along with its requests.
-pub data Query { client: Text, serial: Int, filter: Filter }
+pub data Query { client: Text, serial: Serial, filter: Filter }
 
 // Asks for the matches in the bucket at `address`, or in whichever bucket that has rejoined. It's a
 // guess if the client believes in that bucket, but no answer to this scan has shown that it exists.
 pub data Search { query: Frozen<Query>, address: Address, is_guess: Bool }
 
 // All the records in one bucket that matched at one moment, and the place that it had then.
-pub data Matches { serial: Int, place: Place, records: Map<Key, Text> }
+pub data Matches { serial: Serial, place: Place, records: Map<Key, Text> }
 
 pub type ChangeKind = split | rejoin
 

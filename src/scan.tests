@@ -1,10 +1,13 @@
+import ./bucket { Serial }
 import ./filter { Filter }
 
+const own_serial = Serial { session: 2, number: 2 }
+
 fn scan_of(believed: Layout) -> Scan {
-  Scan(Query { client: "ann", serial: 2, filter: Filter {} }, believed)
+  Scan(Query { client: "ann", serial: own_serial, filter: Filter {} }, believed)
 }
 
-fn answer(address: Int, level: Int, value: Str = "x", serial: Int = 2) -> Matches {
+fn answer(address: Int, level: Int, value: Str = "x", serial: Serial = own_serial) -> Matches {
   records = Map<Key, Text>.of_pairs([(Key("{address}"), "{value}")])
   Matches { serial, place: Place { address, level }, records }
 }
@@ -45,7 +48,8 @@ test "a repeat, or an answer to another scan, changes nothing" {
   _ = scan.ask_afresh()
   _ = scan.receive(answer(0, 1))
   before = scan
-  expect scan.receive(each(answer(0, 1, "y"), answer(0, 2), answer(1, 1, serial: 1))) is none
+  earlier = each(Serial { ..own_serial, number: 1 }, Serial { ..own_serial, session: 1 })
+  expect scan.receive(each(answer(0, 1, "y"), answer(0, 2), answer(1, 1, serial: earlier))) is none
   expect scan == before
 }
 

@@ -1,4 +1,4 @@
-import ./bucket { Receipt }
+import ./bucket { Receipt, Serial }
 import ./filter { Pattern }
 import ./key { Key }
 import ./layout { one_bucket }
@@ -7,7 +7,10 @@ import ./message { Query }
 const first_split = Change { number: 1, kind: :split, smaller: one_bucket }
 const first_rejoin = Change { number: 2, kind: :rejoin, smaller: one_bucket }
 
-fn put(serial: Int, name: Str) -> ToServer {
+fn nth(number: Int) -> Serial { Serial { session: 1, number } }
+
+fn put(number: Int, name: Str) -> ToServer {
+  serial = nth(number)
   :request(Request { client: "ann", serial, key: Key(name), action: :put("x") }, Route {})
 }
 
@@ -26,7 +29,7 @@ fn Server.parcel_for(edit self, change: Change) -> ToServer {
 
 test "a request that came straight to its bucket gets no correction" {
   var server = Server(0, 2)
-  reply = Reply { receipt: Receipt { serial: 1, found: none }, path: [0], correction: none }
+  reply = Reply { receipt: Receipt { serial: nth(1), found: none }, path: [0], correction: none }
   expect server.receive(put(1, "a")) == [:to_client("ann", :reply(reply))]
 }
 
@@ -81,13 +84,17 @@ test "a late parcel doesn't bring back a bucket that has rejoined" {
 }
 
 fn search_for(address: Address, is_guess: Bool, keys: Str = "*") -> ToServer {
-  query = Query { client: "bob", serial: 7, filter: Filter { keys: Pattern(keys) } }
+  query = Query { client: "bob", serial: nth(7), filter: Filter { keys: Pattern(keys) } }
   :search(Search { query: Frozen.of(query), address, is_guess })
 }
 
 fn only_match(name: Str, level: Int) -> Message {
   records = Map<Key, Text>.of_pairs([(Key(name), "x")])
-  :to_client("bob", :matches(Matches { serial: 7, place: Place { address: 0, level }, records }))
+  :to_client("bob", :matches(Matches {
+    serial: nth(7),
+    place: Place { address: 0, level },
+    records,
+  }))
 }
 
 test "a bucket answers a search with its place, and just the records that match" {
