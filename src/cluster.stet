@@ -20,6 +20,7 @@ pub type Cluster {
   pub readonly coordinator: Coordinator,
   // By address. A spare is added when a message first needs it.
   pub readonly servers: List<Server>,
+  // By name, in no set order. Their sessions tell which started first.
   pub readonly clients: Map<Text, Client>,
   // How many clients have ever started.
   sessions: Int = 0,
@@ -80,6 +81,13 @@ fn Cluster.start_if_free(edit self, name: Str) {
   @clients[name] = Client(name, @sessions)
 }
 
+// Frees a client's name, and tells no other node. Returns false if no client has that name.
+pub fn Cluster.retire(edit self, name: Str) -> Bool {
+  require not @is_waiting(:client(name))
+
+  @clients.swap_remove(name) is not none
+}
+
 pub fn Cluster.deliver(edit self, message: Message) -> Reaction {
   // Any message that a node has ever sent will do. cluster_rules.stet defines these terms.
   proved require @admits(message)
@@ -116,6 +124,7 @@ pub fn Cluster.deliver(edit self, message: Message) -> Reaction {
       prove every key: Key { identical(@keeper(key), (old self).keeper(key)) }
       Reaction { sent }
     }
+    :to_client(name, _) if not @clients.has(name) => Reaction {}
     :to_client(name, :reply(reply)) => Reaction { answer: @clients[name].receive(reply) }
     :to_client(name, :matches(matches)) => match take @clients[name].receive_matches(matches) {
       none => Reaction {}

@@ -163,6 +163,18 @@ fn Trial.begin_any_request(edit self, is_growing: Bool) {
   }
 
   @send(@cluster.begin(name, Key("{@rng.below(20)}"), action))
+
+  // If a serial were used twice, the model would take the request for a repeat, as a bucket would.
+  expect @cluster.clients[name].open_request is some(open) and not @found.has((name, open.serial))
+}
+
+fn Trial.retire(edit self, name: Str) {
+  if @cluster.is_waiting(:client(name)) { return }
+
+  before = @cluster
+  expect @cluster.retire(name) == before.clients.has(name)
+  expect @cluster.clients == before.clients.filter((other, _) => other != name)
+  expect @cluster.coordinator == before.coordinator and @cluster.servers == before.servers
 }
 
 fn Trial.take_any_step(edit self, is_growing: Bool) {
@@ -271,6 +283,24 @@ test "scans list what they must and no more, whatever is lost, repeated, reorder
   for number in 0..6 { trial.begin_scan("client{number}", "") }
   _ = trial.settle()
   expect trial.cluster.coordinator == before.coordinator and trial.cluster.servers == before.servers
+}
+
+// Most of these clients last for a request or two, so old messages often have a new one's number.
+test "the rules hold while clients retire and others take their names" (
+  seed: Int,
+  capacity: SmallCapacity,
+) {
+  set_time_limit(120s)
+  var trial = Trial(capacity, seed)
+  for step in 0..2000 {
+    trial.take_any_step(is_growing: step / 500 % 2 == 0)
+    if trial.rng.below(8) == 0 { trial.retire("client{trial.rng.below(4)}") }
+    if trial.rng.below(40) == 0 { trial.begin_scan("client{trial.rng.below(4)}", "") }
+  }
+
+  _ = trial.settle()
+  expect trial.cluster.sessions > 4
+  for number in 0..20 { trial.expect_reachable("client{number % 4}", "{number}") }
 }
 
 // The adversary's own keys are too few to crowd a bucket often.

@@ -177,8 +177,8 @@ pub fn state(cluster: Cluster) -> Text {
   }
 
   var clients: List<List<Text>> = [["client", "believes", "which is"]]
-  for name, client in cluster.clients {
-    clients.push([name, numbers(client.believed), staleness(client.believed, layout)])
+  for client in cluster.clients.values().sorted_by(client => client.last_serial.session) {
+    clients.push([client.name, numbers(client.believed), staleness(client.believed, layout)])
   }
 
   size = "{count_records(records)} in {count_buckets(layout.bucket_count())}"

@@ -56,3 +56,16 @@ test "only a character that's unsafe to show is escaped, and has its key quoted"
   expect key_name(Key("k\u{200e}")) == `"k\u200e"`
   expect key_name(Key(`é\u200e`)) == `é\u200e`
 }
+
+test "clients keep their order when one retires, and a new one with its name comes last" {
+  var cluster = Cluster(4)
+  for reply in cluster.deliver(cluster.begin("dan", Key("1"), :get)).sent {
+    _ = cluster.deliver(reply)
+  }
+
+  for name in ["cat", "ann", "eve"] { _ = cluster.begin(name, Key("1"), :get) }
+  expect cluster.retire("dan") and not cluster.retire("dan")
+  _ = cluster.begin("dan", Key("1"), :get)
+  expect state(cluster).lines().last_items(5).map(row => "{row.cut(' ').0}")
+    == ["client", "cat", "ann", "eve", "dan"]
+}
