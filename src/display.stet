@@ -15,6 +15,7 @@ pub fn news_line(news: News) -> Text {
   match news {
     :answered(answer) => answer_line(answer)
     :scanned(listing) => listing_line(listing)
+    :retired(client) => "{node_name(:client(client))} retires"
     :overflowed(address) => "bucket {address} overflows"
     :underflowed(address) => "bucket {address} underflows"
     :handed_over(change, keys) => handover_line(change, keys)

@@ -13,10 +13,12 @@ import ./simulation { News, Simulation, Stalled }
 
 // Plays a script on simulated record servers that grow by linear hashing. Its lines are
 // `put CLIENT KEY VALUE`, `get CLIENT KEY`, `delete CLIENT KEY`, `scan CLIENT [KEYS [VALUES]]`,
-// `restart server NUMBER`, `restart client NAME`, `restart coordinator` and `show`. A key may have
-// a range, as in page{1..20}, and commands that are joined by `;` start together. A scan lists the
-// records whose whole key matches KEYS and whose whole value matches VALUES, where `*` stands for
-// any run of characters, or none. A pattern that's left out matches everything.
+// `retire CLIENT`, `restart server NUMBER`, `restart client NAME`, `restart coordinator` and
+// `show`. A key may have a range, as in page{1..20}, and commands that are joined by `;` start
+// together. A scan lists the records whose whole key matches KEYS and whose whole value matches
+// VALUES, where `*` stands for any run of characters, or none. A pattern that's left out matches
+// everything. `retire` dismisses a client once its earlier commands are done. Its records stay, and
+// its name is free for a new client.
 data Options {
   script: cli.File?,       // the script to play, or else standard input
   capacity: Capacity = 4,  // how many records fit in a bucket

@@ -545,3 +545,167 @@ test "a brace in a scan's KEYS is a mistake" with scenarios {
       == CommandResult { exit_code: 2, stderr }
   })
 }
+
+test "a retired client leaves the table, and its records stay" with scenarios {
+  input = "put ann 1 x\nput bob 2 y\nput cat 3 z\nretire ann\nretire ghost\nscan bob\n"
+  stdout = """
+    bob scan: found 3 records
+      1="x"
+      2="y"
+      3="z"
+
+    3 records in 1 bucket (level 0, next 0)
+
+    bucket    hash ends in  records
+    0 (next)      anything  1="x" 2="y" 3="z"
+
+    client  believes           which is
+    bob     (level 0, next 0)  up to date
+    cat     (level 0, next 0)  up to date
+
+    overflows 0, splits 0, underflows 0, rejoins 0
+    messages 8, lost 0, repeated 0, restarts 0
+
+    """
+  with_tool(() => {
+    expect run_command("--quiet", input: input) == CommandResult { stdout }
+  })
+}
+
+test "a client finishes its work before it retires, and an empty table is left out" with scenarios {
+  input = "put ann \{1..3} x; retire ann\n"
+  stdout = """
+
+    3 records in 2 buckets (level 1, next 0)
+
+    bucket    hash ends in  records
+    0 (next)             0  2="x"
+    1                    1  1="x" 3="x"
+
+    overflows 1, splits 1, underflows 0, rejoins 0
+    messages 12, lost 0, repeated 0, restarts 0
+
+    """
+  with_tool(() => {
+    expect run_command("--quiet --capacity 2", input: input) == CommandResult { stdout }
+  })
+}
+
+test "a client retires at once, and only once" with scenarios {
+  input = "put ann 1 x; retire ann\nretire ann\n"
+  stdout = """
+    > put ann 1 x; retire ann
+         4  ann put 1 "x": path 0, found nothing
+         4  client ann retires
+    > retire ann
+
+    1 record in 1 bucket (level 0, next 0)
+
+    bucket    hash ends in  records
+    0 (next)      anything  1="x"
+
+    overflows 0, splits 0, underflows 0, rejoins 0
+    messages 2, lost 0, repeated 0, restarts 0
+
+    """
+  with_tool(() => {
+    expect run_command("", input: input) == CommandResult { stdout }
+  })
+}
+
+test "a client that's down retires once it's back" with scenarios {
+  input = "put ann 1 x\nrestart client ann; retire ann\n"
+  stdout = """
+    > put ann 1 x
+         4  ann put 1 "x": path 0, found nothing
+    > restart client ann; retire ann
+         4  client ann goes down
+        34  client ann is back
+        34  client ann retires
+
+    1 record in 1 bucket (level 0, next 0)
+
+    bucket    hash ends in  records
+    0 (next)      anything  1="x"
+
+    overflows 0, splits 0, underflows 0, rejoins 0
+    messages 2, lost 0, repeated 0, restarts 1
+
+    """
+  with_tool(() => {
+    expect run_command("", input: input) == CommandResult { stdout }
+  })
+}
+
+test "a retired name starts a new client, at the end of the table" with scenarios {
+  input = "put ann \{1..3} x\nscan bob 1\nscan cat 2\nretire bob; get bob 2\n"
+  stdout = """
+    bob scan 1: found 1 record, corrected from (level 0, next 0) to (level 1, next 0)
+      1="x"
+    cat scan 2: found 1 record, corrected from (level 0, next 0) to (level 1, next 0)
+      2="x"
+
+    3 records in 2 buckets (level 1, next 0)
+
+    bucket    hash ends in  records
+    0 (next)             0  2="x"
+    1                    1  1="x" 3="x"
+
+    client  believes           which is
+    ann     (level 0, next 0)  1 bucket too few
+    cat     (level 1, next 0)  up to date
+    bob     (level 0, next 0)  1 bucket too few
+
+    overflows 1, splits 1, underflows 0, rejoins 0
+    messages 22, lost 0, repeated 0, restarts 0
+
+    """
+  with_tool(() => {
+    expect run_command("--quiet --capacity 2", input: input) == CommandResult { stdout }
+  })
+}
+
+test "a new client numbers its requests from 1" with scenarios {
+  input = "scan ann\nretire ann\nput ann 1 x\n"
+  stdout = """
+    > scan ann
+         3      client ann -> server 0: ann's request 1 for bucket 0, scan
+         4      server 0 -> client ann: reply 1, found 0 records where the hash ends in anything
+         4  ann scan: found 0 records
+    > retire ann
+         4  client ann retires
+    > put ann 1 x
+         9      client ann -> server 0: ann's request 1, put 1 "x"
+        12      server 0 -> client ann: reply 1, found nothing
+        12  ann put 1 "x": path 0, found nothing
+
+    1 record in 1 bucket (level 0, next 0)
+
+    bucket    hash ends in  records
+    0 (next)      anything  1="x"
+
+    client  believes           which is
+    ann     (level 0, next 0)  up to date
+
+    overflows 0, splits 0, underflows 0, rejoins 0
+    messages 4, lost 0, repeated 0, restarts 0
+
+    """
+  with_tool(() => {
+    expect run_command("--trace", input: input) == CommandResult { stdout }
+  })
+}
+
+test "retire takes just one name" with scenarios {
+  with_tool(() => {
+    expect run_command("", input: "put ann 1 x\nretire ann bob\n")
+      == CommandResult { exit_code: 2, stderr: "linhash: line 2: expected retire CLIENT\n" }
+  })
+}
+
+test "the message for an unknown command names every command" with scenarios {
+  stderr = "linhash: line 1: expected put, get, delete, scan, retire, restart or show\n"
+  with_tool(() => {
+    expect run_command("", input: "dismiss ann\n") == CommandResult { exit_code: 2, stderr }
+  })
+}

@@ -10,7 +10,7 @@ pub type Line = show | commands(List<Command>)
 pub type Command = ask(client: Text, Job) | restart(Node)
 
 // A client does one of these at a time.
-pub type Job = batch(Batch) | scan(Filter)
+pub type Job = batch(Batch) | scan(Filter) | retire
 
 // The same action on each of some keys in turn.
 pub data Batch { keys: Keys, action: Action }
@@ -22,12 +22,13 @@ pub data Span { first: Int, last: Int, width: Size } where 0 <= first <= last
 
 pub table Mistake | message: Str {
   not_utf8        | "this isn't UTF-8"
-  unknown_command | "expected put, get, delete, restart or show"
+  unknown_command | "expected put, get, delete, scan, retire, restart or show"
   bad_put         | "expected put CLIENT KEY VALUE"
   bad_get         | "expected get CLIENT KEY"
   bad_delete      | "expected delete CLIENT KEY"
   bad_scan        | "expected scan CLIENT [KEYS [VALUES]]"
   bad_pattern     | "a scan's KEYS can't have a brace"
+  bad_retire      | "expected retire CLIENT"
   bad_restart     | "expected restart server NUMBER, restart client NAME or restart coordinator"
   bad_show        | "show has to be alone on its line"
   bad_range       | "a key may have one range, from low to high, as in page\{1..20}"
@@ -53,6 +54,8 @@ fn parse_command(command: Str) -> Command {
     ["delete", ..] => fail Mistake.bad_delete
     ["scan", client, ..] => :ask(client, :scan(parse_filter(words[2..])))
     ["scan"] => fail Mistake.bad_scan
+    ["retire", client] => :ask(client, :retire)
+    ["retire", ..] => fail Mistake.bad_retire
     ["restart", ..] => :restart(parse_node(words[1..]) else fail Mistake.bad_restart)
     ["show", ..] => fail Mistake.bad_show
     else => fail Mistake.unknown_command

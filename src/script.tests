@@ -47,6 +47,7 @@ test "each mistake is named" {
   expect parse_line("delete a") fails :bad_delete
   expect parse_line(each("scan", "scan ; get ann a")) fails :bad_scan
   expect parse_line(each(`scan ann k{1..3}*`, `scan ann { x`, `scan ann *}`)) fails :bad_pattern
+  expect parse_line(each("retire", "retire ann bob", "retire a b c d e")) fails :bad_retire
   expect parse_line(each("show 1", "get ann a; show")) fails :bad_show
 
   node = each("", "ann", "server -1", "server 4294967296")

@@ -18,6 +18,7 @@ pub const patience = 1_000_000
 pub type News =
   | answered(Answer)
   | scanned(Listing)
+  | retired(client: Text)
   | overflowed(Address)
   | underflowed(Address)
   | handed_over(Change, List<Key>)
@@ -33,10 +34,10 @@ pub type Simulation {
   pub readonly cluster: Cluster,
   pub readonly network: Network,
   pub readonly restarts: Int = 0,
-  // Messages that the network dropped or that came to a node that was down. They're counted as the
-  // news is told, so that the total can't differ from the trace.
+  // Messages that the network dropped or that nobody was listening for. They're counted as the news
+  // is told, so that the total can't differ from the trace.
   pub readonly lost: Int = 0,
-  // What each client has yet to begin.
+  // What has yet to begin under each name. All that follows a `retire` is for a new client.
   backlogs: Map<Text, Deque<Job>> = Map(),
   down: Set<Node> = Set(),
   // When each node that's down comes back, and when each that's waiting tries again.
@@ -63,7 +64,7 @@ pub fn Simulation.run<E>(edit self, commands: [Command], tell: fn(Int, News) fai
       :restart(node) => @take_down(node)
       :ask(client, job) => {
         @backlogs.get_or_insert(client, Deque()).push_back(job)
-        @begin_next_request(client)
+        @work_through_backlog(client)
       }
     }
   }
@@ -86,31 +87,39 @@ pub fn Simulation.run<E>(edit self, commands: [Command], tell: fn(Int, News) fai
   }
 }
 
-fn Simulation.begin_next_request(edit self, client: Str) {
+// Goes on until the client has to wait. Retiring takes no time, so that may be several jobs on.
+fn Simulation.work_through_backlog(edit self, client: Str) {
   node = Node.client(client)
-  if @down.has(node) or @cluster.is_waiting(node) { return }
+  while not @down.has(node) and not @cluster.is_waiting(node) {
+    edit backlog = @backlogs.get(client) else return
+    match backlog.pop_front() else return {
+      :retire => if @cluster.retire(client) { @news.push(:retired(client)) }
+      :scan(filter) => @send(node, @cluster.begin_scan(client, filter))
+      :batch(batch) => {
+        (name, rest) = batch.keys.split_first()
+        if rest is some(keys) {
+          backlog.push_front(:batch(Batch { keys, action: batch.action }))
+        }
 
-  edit backlog = @backlogs.get(client) else return
-  match backlog.pop_front() else return {
-    :scan(filter) => @send(node, @cluster.begin_scan(client, filter))
-    :batch(batch) => {
-      (name, rest) = batch.keys.split_first()
-      if rest is some(keys) {
-        backlog.push_front(:batch(Batch { keys, action: batch.action }))
+        @send(node, [@cluster.begin(client, Key(name), batch.action)])
       }
-
-      @send(node, [@cluster.begin(client, Key(name), batch.action)])
     }
   }
+}
+
+fn Simulation.is_listening(self, node: Node) -> Bool {
+  if node is :client(name) and not @cluster.clients.has(name) { return false }
+  not @down.has(node)
 }
 
 fn Simulation.arrive(edit self, from: Node, message: Message) {
   proved require @cluster.admits(message)
 
   node = message.recipient()
-  crash = if @down.has(node) { none } else { @network.draw_crash() }
+  is_listening = @is_listening(node)
+  crash = if is_listening { @network.draw_crash() } else { none }
   if crash == :before_reading { @take_down(node) }
-  if @down.has(node) {
+  if not is_listening or crash == :before_reading {
     @news.push(:lost(from, message))
     return
   }
@@ -124,7 +133,7 @@ fn Simulation.arrive(edit self, from: Node, message: Message) {
   if reaction.listing is some(listing) { @news.push(:scanned(listing)) }
 
   if crash == :before_sending { @take_down(node) } else { @send(node, reaction.sent) }
-  if node is :client(name) { @begin_next_request(name) }
+  if node is :client(name) { @work_through_backlog(name) }
 }
 
 // Sends what a node has to say, and sets or clears its retry timer.
@@ -162,7 +171,7 @@ fn Simulation.wake(edit self, node: Node) {
   @alarms.swap_remove(node)
   if @down.swap_remove(node) { @news.push(:came_up(node)) }
   @send(node, @cluster.retry(node))
-  if node is :client(name) { @begin_next_request(name) }
+  if node is :client(name) { @work_through_backlog(name) }
 }
 
 fn Simulation.set_alarm(edit self, node: Node, wait: Int) {
