@@ -298,3 +298,75 @@ test "it gives up on a scan if nothing gets through" {
   var simulation = Simulation(4, each(Faults { lose: 100 }, Faults { crash: 100 }), 1)
   expect simulation.play("scan ann") fails Stalled {}
 }
+
+test "a reply that comes after its client has retired is lost" {
+  var simulation = Simulation(4, Faults { repeat: 100 }, 1)
+  expect simulation.play("put ann 1 x; retire ann") is [.., :answered(_), :retired("ann")]
+
+  // These are the reply's repeat, and both copies of the reply to the request's repeat.
+  var seen = List<News>()
+  for _ in 0..40 { seen += simulation.play("restart coordinator") }
+  expect seen.count(news => news is :lost(_, :to_client("ann", _))) == 3
+  expect simulation.lost == 3 and simulation.cluster.clients.is_empty()
+}
+
+test "a message to a name that no client has is lost, and restarts nothing" (seed: Int) {
+  var simulation = Simulation(1, Faults { repeat: 100, crash: 20 }, seed)
+  _ = simulation.play(`put ann {1..4} x; scan ann; retire ann`)
+  for _ in 0..40 {
+    for news in simulation.play("restart coordinator") {
+      expect news is not :delivered(_, :to_client(_, _)) | :went_down(:client(_))
+    }
+  }
+}
+
+test "a retire waits out a restart, and then all that takes no time is done at once" {
+  var simulation = Simulation(4, Faults {}, 1)
+  seen = simulation.play("get ann 1; retire ann; retire ann; get ann 1; restart client ann")
+  expect seen.filter(news => news is not :delivered(_, _) | :lost(_, _))
+    is [:went_down(_), :came_up(_), :answered(_), :retired("ann"), :answered(_)]
+}
+
+test "a restart starts no client to retire" {
+  var simulation = Simulation(4, Faults {}, 1)
+  expect simulation.play("restart client ann; retire ann") is [:went_down(_), :came_up(_)]
+}
+
+test "each client with a name finds just what the one before it left, whatever fails" (
+  seed: Int,
+  chance: Chance,
+) {
+  var simulation = Simulation(1, Faults { lose: chance, repeat: 80, crash: chance / 3 }, seed)
+  var commands = List<Text>(), expected = List<Text>()
+  for round in 1..=12 {
+    for name in ["ann", "bob"] {
+      commands.push("put {name} {name} {round}; retire {name}; scan {name} {name}; retire {name}")
+    }
+
+    expected += ["put found {round - 1}", "retired", "scan found {round}", "retired"]
+  }
+
+  seen = simulation.play(commands.join("; "))
+  for name in ["ann", "bob"] {
+    expect expected == seen.filter_map(news => outcome_for(name, news))
+  }
+}
+
+fn outcome_for(name: Str, news: News) -> Text? {
+  match news {
+    :answered(answer) if answer.request.client == name =>
+      "put found {answer.reply.receipt.found else "0"}"
+    :scanned(listing) if listing.query.client == name =>
+      "scan found {listing.records.values().join(" ")}"
+    :retired(client) if client == name => "retired"
+    else => none
+  }
+}
+
+test "retiring a client at the end of its work changes nothing else that happens" (seed: Int) {
+  var kept = Simulation(1, Faults {}, seed), retired = Simulation(1, Faults {}, seed)
+  line = `put ann {1..8} x; put bob {9..30} y; delete bob {1..20}`
+  expect retired.play("{line}; retire ann").filter(news => news != :retired("ann"))
+    == kept.play(line)
+  expect retired.network.now == kept.network.now and retired.network.sent == kept.network.sent
+}
