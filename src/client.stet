@@ -75,7 +75,7 @@ pub fn Client.receive(edit self, reply: Reply) -> Answer? {
       and @open_request is none
       and @believed == (reply.correction else old @believed)
   } else {
-    self == old self
+    identical(self, old self)
   }
 
   claim @last_serial == old @last_serial and @name == old @name
@@ -122,6 +122,7 @@ pub fn Client.begin_scan(edit self, filter: Filter) -> List<Message> {
 
 // Returns none unless the open scan lacked this answer.
 pub fn Client.receive_matches(edit self, matches: Matches) -> ScanProgress? {
+  claim if matches.serial != old @last_serial { result is none and identical(self, old self) }
   claim if old @open_scan is some(before) {
     follows_matches(before, matches, @open_scan, result)
   } else {

@@ -2,14 +2,14 @@
 // arrive, and when. No node is ever shown another's state.
 part cluster_rules, cluster_proofs
 
-import ./bucket { Action, Bucket, Request, is_rejoined, is_served, remembers }
+import ./bucket { Action, Bucket, Request, Serial, is_rejoined, is_served, remembers }
 import ./client { Answer, Client, Listing }
 import ./coordinator { Coordinator }
 import ./filter { Filter }
 import ./gauge { Capacity, Tally }
 import ./key { Key }
 import ./layout { Address, Layout, Place, growth_readdresses_only_the_next_bucket, place_in }
-import ./message { Change, Message, Node, Query, Route, Search, ToServer }
+import ./message { Change, Message, Node, Query, Route, Search, ToClient, ToServer }
 import ./routing {
   corrections_mend_the_mistake, corrections_never_overshoot, every_bucket_can_correct, hop,
 }
@@ -40,6 +40,10 @@ pub type Cluster {
 
   claim if @coordinator.open_change is some(change) { relays_truly(@servers, change) }
 
+  // A serial that's spent or retired stays so, whoever takes the name.
+  claim every _, client in @clients { client.last_serial.session <= @sessions }
+  claim every pub method { keeps_serials(old self, self) }
+
 // What a node did with one message.
 pub data Reaction {
   sent: List<Message> = [],
@@ -60,7 +64,9 @@ pub fn Cluster.new(capacity: Capacity) -> Cluster {
 
 // Has a client begin a request. A name that no client has starts a new one.
 pub fn Cluster.begin(edit self, name: Str, key: Key, action: Action) -> Message {
-  claim @admits(result)
+  claim @admits(result) and begins_afresh(old self, name, self)
+  claim result is :to_server(_, :request(request, _))
+    and request.serial == @clients.get(name)?.last_serial
   claim identical(self, Cluster { ..old self, clients: @clients, sessions: @sessions })
 
   @start_if_free(name)
@@ -68,6 +74,7 @@ pub fn Cluster.begin(edit self, name: Str, key: Key, action: Action) -> Message 
 }
 
 pub fn Cluster.begin_scan(edit self, name: Str, filter: Filter) -> List<Message> {
+  claim begins_afresh(old self, name, self)
   claim every sent in result { @admits(sent) }
   claim identical(self, Cluster { ..old self, clients: @clients, sessions: @sessions })
 
@@ -84,6 +91,15 @@ fn Cluster.start_if_free(edit self, name: Str) {
 // Frees a client's name, and tells no other node. Returns false if no client has that name.
 pub fn Cluster.retire(edit self, name: Str) -> Bool {
   require not @is_waiting(:client(name))
+  claim result == (old @clients).has(name) and not @clients.has(name)
+  claim identical(self, Cluster { ..old self, clients: @clients })
+  claim every other: Text {
+    other == name or identical(@clients.get(other), (old @clients).get(other))
+  }
+
+  claim every serial: Serial {
+    if (old self).is_spent(name, serial) { @is_retired(name, serial) }
+  }
 
   @clients.swap_remove(name) is not none
 }
@@ -111,6 +127,11 @@ pub fn Cluster.deliver(edit self, message: Message) -> Reaction {
         identical(holding(@servers, address), holding(old @servers, address))
           and counted_by(@servers, address) == counted_by(old @servers, address)
       }
+  }
+
+  // An answer to a retired client does nothing, even to one that has taken its name.
+  claim if message is :to_client(name, body) and (old self).is_retired(name, serial_of(body)) {
+    identical(self, old self) and result == Reaction {}
   }
 
   claim every sent in result.sent { @admits(sent) }

@@ -195,6 +195,43 @@ spec fn tells_truly(cluster: Cluster, query: Query, sent: [Message], key: Key) -
   }
 }
 
+// Whether it's too late for a new request or scan under this name to have this serial.
+spec fn Cluster.is_spent(self, name: Str, serial: Serial) -> Bool {
+  client = @clients.get(name) else return serial.session <= @sessions
+  serial <= client.last_serial
+}
+
+// Whether a serial is from before the client that has this name, or that takes it next.
+spec fn Cluster.is_retired(self, name: Str, serial: Serial) -> Bool {
+  client = @clients.get(name) else return serial.session <= @sessions
+  serial.session < client.last_serial.session
+}
+
+spec fn keeps_serials(before: Cluster, after: Cluster) -> Bool {
+  every name: Text {
+    every serial: Serial {
+      (not before.is_spent(name, serial) or after.is_spent(name, serial))
+        and (not before.is_retired(name, serial) or after.is_retired(name, serial))
+    }
+  }
+}
+
+// A request or a scan gets a serial that's later than any that its name has had. If the name was
+// free, that's a new client's number 1, and the client believes in one bucket.
+spec fn begins_afresh(before: Cluster, name: Str, after: Cluster) -> Bool {
+  after.clients.get(name) is some(client)
+    and not before.is_spent(name, client.last_serial)
+    and (before.clients.has(name)
+      or (client.last_serial.number == 1 and client.believed.bucket_count() == 1))
+}
+
+spec fn serial_of(answer: ToClient) -> Serial {
+  match answer {
+    :reply(reply) => reply.receipt.serial
+    :matches(matches) => matches.serial
+  }
+}
+
 // Every key has a bucket, and no other server's bucket has its record.
 pub proof fn each_record_is_in_one_bucket(cluster: Cluster, key: Key, address: Address) {
   spec bucket = holding(cluster.servers, address).bucket

@@ -75,6 +75,7 @@ pub fn Scan.ask_afresh(edit self) -> List<Message> {
 // Returns the searches that an answer leads to, or none if it's a repeat or is for another scan.
 pub fn Scan.receive(edit self, matches: Matches) -> List<Message>? {
   claim identical(@query, old @query)
+  claim if matches.serial != @query.serial { identical(self, old self) }
   claim if result is some(sent) {
     takes_in(old self, matches, @found) and @may_send(sent)
   } else {
