@@ -25,6 +25,7 @@ the key had just before. A run ends by showing each bucket's records and what ea
 | `put CLIENT KEY VALUE` | Stores a record. Any word names a client, and the value may be several words. |
 | `get CLIENT KEY`, `delete CLIENT KEY` | Reads or removes one. |
 | `scan CLIENT [KEYS [VALUES]]` | Lists the records that match. |
+| `retire CLIENT` | Dismisses a client, and frees its name. |
 | `restart server NUMBER`, `restart client NAME`, `restart coordinator` | Takes a node down for a while. |
 | `show` | Prints the buckets and the clients' beliefs. |
 | `# …` | A comment, on a line of its own. |
@@ -72,13 +73,31 @@ When nothing fails or changes, a scan costs two messages for each bucket, and at
 spare that the client believed in. For 100,000 records, a new client takes about 110 ticks, or about
 50,000 with `--lose 20 --repeat 20 --crash 5`.
 
+## Retiring a client
+
+`retire CLIENT` takes its turn among that client's commands, so `put ann {1..3} x; retire ann`
+stores all three records first, and a client that's down retires once it's back. It takes no time
+and sends no message. Except under `--quiet`, it prints:
+
+        12  client ann retires
+
+The client leaves the table of beliefs, which is left out if it's empty, and its records stay.
+Retiring a name that no client has does nothing, and a message that comes to such a name is lost.
+
+A later put, get, delete or scan under that name, even on the same line, starts a new client. It
+believes (level 0, next 0), goes at the end of the table and numbers its requests from 1. Each
+request also carries its client's session, which `--trace` doesn't show. That's how a bucket tells
+the new client's request 1 from a late copy of the old one's, and how the new client knows to ignore
+a late answer to the old one.
+
 ## At scale
 
 - **Bunched keys can leave many buckets empty.** The number of buckets follows single buckets'
   overflows and underflows, so one crowded pair stops all shrinking. 256 keys that are multiples of
   64 can be left with about 2,000 buckets.
-- **Memory grows with clients times buckets.** A message may come however late, so each bucket keeps
-  its receipt for each client for good. 1,000 clients and then 20,000 records take 330 MB.
+- **Memory grows with clients' names times buckets.** A message may come however late, so each
+  bucket keeps its receipt for each name for good, even once that client has retired. 1,000 names
+  and then 20,000 records take 330 MB. Clients that take one name in turn count as one.
 
 ## What's proved
 
@@ -95,7 +114,7 @@ deliver no others.
 - **A request takes effect at most once.** A key's bucket remembers what has been served through
   every split and rejoin, and a copy of such a request changes no record.
 - **Reaching a record.** While no split or rejoin is open, the key's bucket answers a request,
-  unless it has served a later one from that client, and every other server forwards it. That takes
+  unless it has served a later one under that name, and every other server forwards it. That takes
   at most two forwards for a client that has missed splits, and three for any client at all. A
   request that was forwarded gets a correction. If no change was open on its whole way, that names
   no missing bucket, and sends that key straight there.
@@ -107,6 +126,11 @@ deliver no others.
   archive whose hash it answers for, with its value at that moment, and no other record.
 - **A scan changes nothing.** Its messages change no bucket, no count of overflows or underflows and
   nothing at the coordinator, and they lead to no messages but a scan's.
+- **Retiring a client removes it and nothing else.** That step changes no server, no other client
+  and nothing at the coordinator.
+- **A name's clients are kept apart.** A new client believes in one bucket, and starts at number 1.
+  Each request or scan gets a serial, which is its session and its number, that's later than any
+  that its name has had. An answer to a retired client changes nothing, whoever has the name now.
 
 ### Of each node, for any message
 
@@ -149,6 +173,8 @@ is proved about progress.
 - That a scan, from end to end, lists all that it must and only values from its own time. The proofs
   above cover each step, but aren't joined into one.
 - Which records a pattern matches, what a scan costs, and that it leaves its client up to date.
+- That `retire` waits its turn and takes no time, that a message to a free name is counted as lost,
+  and the order of the table of beliefs.
 - That, from end to end, a rejoin that overflows is undone before any other rejoin.
 - That a range does what its keys do when they're written out, that a value keeps its spacing from
   the script to a get's answer, and that the totals count every lost message, as `--trace` shows it.
@@ -156,11 +182,11 @@ is proved about progress.
 
 src/model.tests is a plain archive that does its own addressing, and its own counting of overflows
 and underflows. src/cluster.tests runs several clients at once against an adversary that loses,
-reorders and replays messages and restarts nodes, and compares the buckets and the counts with that
-model after each delivery, and each scan with all that the model held while it ran.
+reorders and replays messages, restarts nodes and retires clients, and compares the buckets and the
+counts with that model after each delivery, and each scan with all that the model held while it ran.
 src/simulation.tests has the model predict each split and rejoin under faults. test/run.sh takes
-100,000 records through every kind of fault, test/scan.sh scans as many, and test/splits.sh checks
-the splits for 20,000 against a model of its own.
+100,000 records through every kind of fault, test/scan.sh scans as many, test/retire.sh retires as
+many clients, and test/splits.sh checks the splits for 20,000 against a model of its own.
 
 ## The code
 
