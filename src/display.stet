@@ -178,7 +178,10 @@ pub fn state(cluster: Cluster) -> Text {
   }
 
   var clients: List<List<Text>> = [["client", "believes", "which is"]]
-  for client in cluster.clients.values().sorted_by(client => client.last_serial.session) {
+  var oldest_first = List.filled_by(cluster.clients.size, at => at)
+  oldest_first.sort_by(at => cluster.clients.value_at(at).last_serial.session)
+  for at in oldest_first {
+    client = cluster.clients.value_at(at)
     clients.push([client.name, numbers(client.believed), staleness(client.believed, layout)])
   }
 
