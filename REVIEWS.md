@@ -1,0 +1,56 @@
+# Reviews
+
+## 2027-01-08, at 6e48aa4
+
+One bug, which needs hundreds of clients at once. No lost record, wrong answer or panic was seen.
+
+### Bug: many clients at once stop a split from finishing, and the run gives up under mild faults
+
+**Input.** 4,000 clients start together, and each stores five records. The faults are those of
+README.md's example, less its `--lose`.
+
+    seq 4000 | sed 's/.*/put c& k&_{1..5} v/' | paste -sd';' | tmp/main --repeat 20 --crash 5
+
+**The right answer** is 20,000 records and exit 0, in seconds. SPEC.md has buckets split "surviving
+repeated messages and restarts", and nothing limits the number of clients. The same puts take 0.1 s
+under the same faults with one client to a line, and 3 s all together without `--crash`. NOTES.md
+lets a run give up when progress is very slow, "as with `--lose 95`", but here the network drops
+nothing, and only one message in 20 causes a restart.
+
+**What it did.** After about 150 s it printed "gave up, as nothing got done for 1,000,000 ticks",
+showed no state and exited with 1. It had answered 8,155 puts and begun two splits. `--seed 3` gave
+up too, and `--seed 2` finished in 64 s.
+
+Fewer clients do it at `--repeat 20 --crash 20`: 1,000 with each of seeds 1 to 3, and 500 with
+`--seed 3`, which takes only 7 s. With 1,000 and seed 1, `--trace` shows that the very first split
+is still open at the end.
+
+### For the owner to decide
+
+README.md or NOTES.md allows each of these, but they could hurt a user.
+
+- **Retired clients still cost memory in every bucket.** Run `put cN kN v; retire cN` for N from 1 to
+  10,000, then `delete a k{1..10000}` and `put a k{1..10000} v`. That takes 1.8 GB, against 14 MB if
+  the clients share one name, and grows as the square: 5,000 take 470 MB. The cost was accepted before
+  `retire`, whose ticket is about many short-lived clients. Is it still acceptable?
+- **A comment after a command is taken as data, with no warning.** `scan ann # everything` finds 0
+  records in an archive that has some, and `put ann inv1 paid # by cheque` stores the comment.
+- **A `;` in a value runs what follows, if that reads as a command.** `put ann todo call Sam; retire
+  bob` stores "call Sam" and retires Bob. An earlier ticket chose this.
+- **Two clients can look the same.** `a`, and `a` followed by U+200E, are both `a` in the table of
+  beliefs. Keys are quoted to prevent this, but names aren't.
+- **Bunched keys keep empty buckets.** Store the first 256 multiples of 64, and then put and delete
+  `k{1..20000}`. That leaves 256 records in 2,880 buckets. An earlier ticket accepted this.
+
+### What else was tried, and was right
+
+- 3,000 random scripts through the built tool, with up to four clients at once, every command, and up
+  to `--lose 40 --repeat 100 --crash 25`. A separate checker confirmed that some order of the requests
+  explains each key's answers, scans and `show`. It also checked the rotation, one split for each
+  overflow, the limits on forwards, a scan's cost, ranges against written-out keys, and the totals.
+- Every Unicode character that a key or a value can hold, read back from a scan and from `show`, and
+  4,000 pairs of patterns with `?`, `\`, `[` and emoji against regular expressions.
+- The given cases and the tour. An empty script, CRLF, a byte-order mark, bad and extreme ranges and
+  options, a folder as the script, a full disk, and the tool piped into itself.
+- A million records stored, scanned and deleted (9 s), 100,000 keys with one hash, 200,000 commands on
+  a line, a 5 MB value, 300 scans at once under faults, and one writer at `--lose 90` or `--crash 90`.
