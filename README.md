@@ -101,11 +101,17 @@ a late answer to the old one.
 
 ## What's proved
 
+The proofs say that no step breaks the rules below. They don't say that a request, a scan or a split
+ever finishes.
+
+Below, a *change* is a split or a rejoin, and only one is open at a time. The coordinator sends an
+*order* to one server, the *giver*, which sends a *parcel* of records to another, the *taker*.
+
 ### Of the whole cluster
 
 These hold at every step of every run, whatever is lost, repeated, reordered or restarted. The
 proofs let any message that was ever sent arrive at any time, and the simulation is proved to
-deliver no others.
+deliver only messages that they cover.
 
 - **No record is lost or doubled.** Each key belongs to exactly one bucket, which during a split or
   a rejoin may be on its way between two servers. No other bucket serves the key or has its record,
@@ -113,11 +119,11 @@ deliver no others.
   when a request for that key is served.
 - **A request takes effect at most once.** A key's bucket remembers what has been served through
   every split and rejoin, and a copy of such a request changes no record.
-- **Reaching a record.** While no split or rejoin is open, the key's bucket answers a request,
-  unless it has served a later one under that name, and every other server forwards it. That takes
-  at most two forwards for a client that has missed splits, and three for any client at all. A
-  request that was forwarded gets a correction. If no change was open on its whole way, that names
-  no missing bucket, and sends that key straight there.
+- **Any client can reach any record,** which is proved for when no change is open. A request then
+  takes at most two forwards if its client has missed splits, and three for any client at all. The
+  key's bucket answers it, unless it has served a later request under that client's name.
+- **A request that was forwarded gets a correction.** If no change was open on its whole way, that
+  names only buckets that exist, and leads straight to that key's bucket.
 - **The rotation.** Every server's bucket is where the coordinator's two numbers put it, but for the
   one change that's open. That splits the next bucket in the rotation, or rejoins the newest.
 - **Reports.** The coordinator never hears of more overflows or underflows than a server has
@@ -129,8 +135,8 @@ deliver no others.
 - **Retiring a client removes it and nothing else.** That step changes no server, no other client
   and nothing at the coordinator.
 - **A name's clients are kept apart.** A new client believes in one bucket, and starts at number 1.
-  Each request or scan gets a serial, which is its session and its number, that's later than any
-  that its name has had. An answer to a retired client changes nothing, whoever has the name now.
+  Each request or scan has a *serial*, made of its session and its number, and a name's serials only
+  ever rise. An answer to a retired client is ignored, whoever has the name now.
 
 ### Of each node, for any message
 
@@ -144,8 +150,8 @@ deliver no others.
 - **Earning a split.** Each overflow that's new to the coordinator earns exactly one split, and a
   report that it has heard before earns nothing. What's owed is ordered as soon as the last change
   is done. There are never more rejoins than underflows, and none begins while a split is owed.
-- **Folding too far.** A taker's acknowledgement has its counts, the giver passes them on, and the
-  coordinator hears them before it begins another change.
+- **A rejoin that overflows is heard of in time.** The taker's acknowledgement has its counts, the
+  giver passes them on, and the coordinator hears them before it begins another change.
 - **Serving.** A new request finds what was stored, and changes its own record and no other. A
   server only holds a request back while its parcel is unacknowledged, and then forwards it, unless
   a restart has lost it.
@@ -161,8 +167,14 @@ deliver no others.
 They say what a step does if it returns, so they don't rule out a panic, such as at the split that
 would make 2^32 buckets. Working out a correction is proved not to panic, for any bucket of any
 layout. A server checks at run time that each new order or parcel finds it where the change expects,
-and it's proved that each one does. Each step is taken to be saved whole, as NOTES.md says. Nothing
-is proved about progress.
+and it's proved that each one does. Each step is taken to be saved whole, as NOTES.md says.
+
+A restart is a step of its own. Under `--crash`, even a message that's said above to change nothing,
+or to be ignored, may restart the node that it comes to. A client then forgets its two numbers.
+
+No client can reach the records in a parcel until the taker has it, and the giver forwards nothing
+until it hears so. While faults go on, nothing limits that wait. With hundreds of clients at once, it
+can last until the run gives up, as REVIEWS.md shows.
 
 ## What's only tested
 
