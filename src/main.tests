@@ -116,6 +116,13 @@ test "it exits with 1 if nothing gets through" with scenarios {
   })
 }
 
+test "a script that has finished shows its state, though a report was never noted" with scenarios {
+  with_tool(() => {
+    result = run_command("--quiet --lose 99 --seed 38", input: "put a 1 x\ndelete a 1\n")
+    expect result.exit_code == 0 and result.stdout.starts_with("\n0 records in 1 bucket")
+  })
+}
+
 test "a script's words can't pass for the program's own" with scenarios {
   with_tool(() => {
     expect run_command("--quiet", input: `put ann 1 x" 2="y`).stdout.contains(`1="x\" 2=\"y"`)
