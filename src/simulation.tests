@@ -129,6 +129,38 @@ test "it gives up if nothing gets through" {
   expect simulation.play("get ann a") fails Stalled {}
 }
 
+type Unlikely = Int where 98 <= it <= 99
+
+// Each line has one request, so the model knows what it calls for. At these rates, any step of the
+// work may be the one that takes too long.
+test "it gives up just when a command is unanswered or a change is unfinished" (
+  seed: Int,
+  lose: Unlikely,
+  crash: Chance,
+) {
+  set_time_limit(120s)
+  var simulation = Simulation(1, Faults {}, seed), model = Model(1)
+  _ = simulation.play("put ann 1 x")
+  _ = model.apply_and_settle(Key("1"), :put("x"))
+  simulation.network = Network(Faults { lose, crash }, seed)
+
+  (line, name, action) =
+    each(("put ann 2 x", "2", Action.put("x")), ("delete ann 1", "1", Action.delete))
+  _ = model.apply_and_settle(Key(name), action)
+  some(:commands(commands)) = script.parse_line(line) else panic("that line has no commands")
+  var is_answered = false, has_given_up = false
+  simulation.run(commands, (_, news) => if news is :answered(_) { is_answered = true }) catch _ {
+    has_given_up = true
+  }
+
+  coordinator = simulation.cluster.coordinator
+  has_finished = is_answered
+    and coordinator.open_change is none
+    and coordinator.splits == model.splits
+    and coordinator.heard.values().sum(tally => tally.underflows) == model.underflows
+  expect has_given_up != has_finished
+}
+
 test "deletes that outrun the rejoins don't fold the archive too far" {
   var simulation = Simulation(1, Faults {}, 1)
   _ = simulation.play(`put ann k{1..2000} x`)
