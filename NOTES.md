@@ -73,6 +73,8 @@ None.
   50. The run gives up after 1,000,000 with no request answered, no part of a scan newly answered
   and no split or rejoin begun. It then shows no state. Very slow progress, as with `--lose 95`, can
   end that way too.
+- It doesn't give up if every command is answered, every report has been heard and no change is open.
+  The line ends then, and a server that's still repeating its report goes on during the next.
 - In the totals, `lost` counts messages that the network dropped, or that came to a node that was
   down or a name that no client had. A repeat that's lost counts too, though `messages` leaves
   repeats out. `repeated` includes repeats that were still on their way at the end.

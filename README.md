@@ -40,8 +40,8 @@ hold a `;`, which always ends a command.
 
 Commands that are joined by `;` start together, and a line runs until every node has its answers.
 `--help` lists the options, and the same script and options always give the same run. It exits with
-2 for a mistake in either, with 1 if so much fails that nothing gets done, and with 3 if its output
-can't be written.
+2 for a mistake in either, with 1 if so much fails that the work that's left doesn't get done, and
+with 3 if its output can't be written.
 
 ## Scans
 

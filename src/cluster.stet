@@ -194,6 +194,22 @@ pub fn Cluster.is_waiting(self, node: Node) -> Bool {
   @unanswered(node) is not none
 }
 
+// Whether all the work is done. A server may still be repeating a report that has been heard.
+pub fn Cluster.is_settled(self) -> Bool {
+  // Each overflow that any server has counted has had its split.
+  claim if result {
+    (every address: Address {
+      heard_from(@coordinator, address) == counted_by(@servers, address)
+    }) and @coordinator.splits == @coordinator.heard.values().sum(tally => tally.overflows)
+  }
+
+  @coordinator.open_change is none
+    and not @clients.any((_, client) => client.is_waiting())
+    and @servers.all(server => {
+      server.gauge.tally == (@coordinator.heard.get(server.address) else Tally {})
+    })
+}
+
 // Has a node try again, if it's waiting.
 pub fn Cluster.retry(edit self, node: Node) -> List<Message> {
   claim every sent in result { @admits(sent) }

@@ -27,7 +27,7 @@ pub type News =
   | delivered(Node, Message)
   | lost(Node, Message)
 
-// So much has failed that nothing got done for `patience` ticks.
+// So much has failed that nothing got done for `patience` ticks, though there was work to do.
 pub data Stalled {}
 
 pub type Simulation {
@@ -57,7 +57,8 @@ pub fn Simulation.new(capacity: Capacity, faults: Faults, seed: Int) -> Simulati
 }
 
 // Starts the commands together, and runs until every node is up and has its answers. Repeats that
-// are still on their way then arrive during later commands.
+// are still on their way then arrive during later commands. If patience runs out when all the work
+// is done, the reports that were never noted are left for later too.
 pub fn Simulation.run<E>(edit self, commands: [Command], tell: fn(Int, News) fails E) {
   for command in commands {
     match command {
@@ -78,7 +79,10 @@ pub fn Simulation.run<E>(edit self, commands: [Command], tell: fn(Int, News) fai
 
     @news.clear()
     if @alarms.is_empty() and not @network.has_event_by(@scan_messages_due) { return }
-    if @network.now - @last_progress > patience { fail Stalled {} }
+    if @network.now - @last_progress > patience {
+      if @cluster.is_settled() { return }
+      fail Stalled {}
+    }
 
     match @network.next() else panic("an alarm was never scheduled") {
       :arrival(from, message) => @arrive(from, message)
