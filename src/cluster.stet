@@ -232,6 +232,8 @@ pub fn Cluster.unanswered(self, node: Node) -> Message? {
 
 // A node that hasn't been used yet has nothing to forget.
 pub fn Cluster.restart(edit self, node: Node) {
+  // A restart gives no node anything new to repeat, so any number may come together.
+  claim every other: Node { @is_waiting(other) == (old self).is_waiting(other) }
   claim every key: Key { identical(@keeper(key), (old self).keeper(key)) }
   claim every earlier: Message {
     if (old self).admits(earlier) { @admits(earlier) }

@@ -110,6 +110,32 @@ test "a client that restarts goes on with its work" {
   expect simulation.found_by("restart client ann; get ann a") == ["x"]
 }
 
+type UsedAddress = Int where 0 <= it < 20
+type Restarted = coordinator | server(UsedAddress) | every_server | client
+
+test "restarts cost no messages when no work is open, however many come together" (
+  seed: Int,
+  chance: Chance,
+  first: Restarted,
+  others: List<Restarted>,
+) {
+  var simulation = Simulation(1, Faults { lose: chance, crash: chance }, seed)
+  _ = simulation.play(`put ann k{1..30} x; delete ann k{1..10}`)
+
+  // The last change's messages may outlast its line.
+  _ = simulation.play("restart client idle")
+  line = ([first] + others).map(restarted => match restarted {
+    :coordinator => "restart coordinator"
+    :server(address) => "restart server {address}"
+    :every_server => List.filled_by(40, address => "restart server {address}").join("; ")
+    :client => "restart client ann"
+  })
+
+  sent = simulation.network.sent
+  _ = simulation.play(line.join("; "))
+  expect simulation.network.sent == sent
+}
+
 test "a node that's down can't go down again" {
   var simulation = Simulation(4, Faults {}, 1)
   expect simulation.play("restart coordinator; restart coordinator")
