@@ -66,9 +66,9 @@ None.
   If nobody does, it starts no client, but one that's to start under that name waits until it's back.
 - A node saves each step whole, before it sends that step's messages. Disks are never lost or torn,
   and a node always comes back.
-- A restart loses a client's two numbers, a server's held requests and its memory of which reports
-  were heard, and any message that arrives meanwhile. A client goes on with its open request, and
-  a scan keeps the answers that it has had.
+- A restart loses a client's two numbers, a server's held requests, and any message that arrives
+  meanwhile. A client goes on with its open request, a scan keeps the answers that it has had, and a
+  server only repeats a report that hasn't been noted.
 - A message takes 1 to 5 ticks, and a repeat up to 500. A node is down for 30, and tries again after
   50. The run gives up after 1,000,000 with no request answered, no part of a scan newly answered
   and no split or rejoin begun. It then shows no state. Very slow progress, as with `--lose 95`, can

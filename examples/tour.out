@@ -49,31 +49,31 @@ ann     (level 2, next 2)  1 bucket too few
 > restart server 3; get bob 3
    125  server 3 goes down
    155  server 3 is back
-   180  bob get 3: path 3, found "old"
+   183  bob get 3: path 3, found "old"
 > restart client ann
-   180  client ann goes down
-   210  client ann is back
+   183  client ann goes down
+   213  client ann is back
 > delete ann {8..13}; delete cat {1..4}
-   212  bucket 0 underflows
-   215  ann delete 8: path 0, found "old"
-   215  bucket 6 rejoins bucket 2, which gets 6
-   218  cat delete 1: path 0 -> 1, found "old", corrected from (level 0, next 0) to (level 2, next 2)
-   223  bucket 1 underflows
-   223  cat delete 2: path 2, found "old"
-   228  ann delete 9: path 0 -> 1, found "old", corrected from (level 0, next 0) to (level 2, next 2)
-   231  bucket 5 rejoins bucket 1, which gets 5 13
-   233  cat delete 3: path 3, found "old"
-   235  ann delete 10: path 2, found "old"
-   239  cat delete 4: path 4, found "old"
-   243  ann delete 11: path 3, found "old"
-   248  bucket 4 underflows
-   252  ann delete 12: path 4, found "old"
-   255  bucket 4 rejoins bucket 0, which gets nothing
-   259  bucket 0 underflows
-   267  bucket 3 rejoins bucket 1, which gets 7
-   268  ann delete 13: path 5 -> 0 -> 1, found "old", corrected from (level 2, next 2) to (level 2, next 0)
+   216  bucket 0 underflows
+   217  ann delete 8: path 0, found "old"
+   219  bucket 6 rejoins bucket 2, which gets 6
+   221  bucket 1 underflows
+   225  ann delete 9: path 0 -> 1, found "old", corrected from (level 0, next 0) to (level 2, next 2)
+   225  cat delete 1: path 0 -> 1, found "old", corrected from (level 0, next 0) to (level 2, next 2)
+   230  bucket 5 rejoins bucket 1, which gets 5 13
+   230  ann delete 10: path 2, found "old"
+   231  cat delete 2: path 2, found "old"
+   236  cat delete 3: path 3, found "old"
+   236  ann delete 11: path 3, found "old"
+   241  bucket 4 underflows
+   242  ann delete 12: path 4, found "old"
+   243  cat delete 4: path 4, found "old"
+   244  bucket 4 rejoins bucket 0, which gets nothing
+   248  bucket 0 underflows
+   255  ann delete 13: path 5 -> 0 -> 1, found "old", corrected from (level 2, next 2) to (level 2, next 0)
+   255  bucket 3 rejoins bucket 1, which gets 7
 > get bob 7
-   290  bob get 7: path 3 -> 0 -> 1, found "old", corrected from (level 2, next 1) to (level 1, next 1)
+   279  bob get 7: path 3 -> 0 -> 1, found "old", corrected from (level 2, next 1) to (level 1, next 1)
 
 3 records in 3 buckets (level 1, next 1)
 
@@ -88,4 +88,4 @@ ann     (level 2, next 0)  1 bucket too many
 cat     (level 2, next 2)  3 buckets too many
 
 overflows 6, splits 6, underflows 4, rejoins 4
-messages 131, lost 1, repeated 0, restarts 2
+messages 129, lost 1, repeated 0, restarts 2

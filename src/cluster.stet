@@ -35,7 +35,7 @@ pub type Cluster {
   }
 
   claim every server in @servers {
-    server.noted().is_within(heard_from(@coordinator, server.address))
+    server.noted.is_within(heard_from(@coordinator, server.address))
   }
 
   claim if @coordinator.open_change is some(change) { relays_truly(@servers, change) }

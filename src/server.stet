@@ -20,6 +20,8 @@ pub type Server {
   // What came with the acknowledgement of its latest parcel. Each copy of `done` passes it on.
   pub readonly takers_tally: Tally = Tally {},
   pub readonly gauge: Gauge,
+  // The totals that the coordinator is known to have heard. It saves them too.
+  pub readonly noted: Tally = Tally {},
   memory: Memory = Memory {},
 }
   // No overflow goes uncounted.
@@ -34,8 +36,6 @@ pub type Server {
 type Memory {
   // Requests that wait for the parcel to arrive, since forwarding them would send them in circles.
   held: List<(Request, Route)> = [],
-  // The totals that the coordinator is known to have heard.
-  noted: Tally = Tally {},
 }
 
 // Server 0 starts with the only bucket, and the others start as spares.
@@ -75,8 +75,8 @@ pub fn Server.receive(edit self, message: ToServer) -> List<Message> {
     without_report(result).size == result.size
   }
 
-  claim @memory.noted
-    == if message is :noted(noted) and noted == @gauge.tally { noted } else { old @memory.noted }
+  claim @noted
+    == if message is :noted(noted) and noted == @gauge.tally { noted } else { old @noted }
 
   // An order or a parcel that comes again, however late, moves no records.
   claim if message is :order(change) | :parcel(change, _) and change.number <= old @last_change {
@@ -112,19 +112,19 @@ pub fn Server.receive(edit self, message: ToServer) -> List<Message> {
 
 // The message to send again if no answer comes.
 pub fn Server.unanswered(self) -> Message? {
-  claim if @memory.noted == @gauge.tally {
+  claim if @noted == @gauge.tally {
     result is none
   } else {
     result is some(sent) and is_report(sent, self)
   }
 
-  if @memory.noted == @gauge.tally { none } else { @report() }
+  if @noted == @gauge.tally { none } else { @report() }
 }
 
 fn Server.report(self) -> Message { :to_coordinator(:report(@address, @gauge.tally)) }
 
 fn Server.remember_noted(edit self, noted: Tally) -> List<Message> {
-  if noted == @gauge.tally { @memory.noted = noted }
+  if noted == @gauge.tally { @noted = noted }
   []
 }
 

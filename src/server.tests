@@ -38,15 +38,17 @@ test "a late copy of an earlier request gets no reply" {
   expect server.receive(put(1, "1")).is_empty()
 }
 
-test "an overflow is reported until it's noted, and again after a restart" {
+test "an overflow is reported until it's noted, whatever restarts come before or after" {
   tally = Tally { overflows: 1 }
   var server = overflowed()
   _ = server.receive(:noted(Tally {}))
   expect server.unanswered() == :to_coordinator(:report(0, tally))
+  server.restart()
+  expect server.unanswered() == :to_coordinator(:report(0, tally))
   _ = server.receive(:noted(tally))
   expect server.unanswered() is none
   server.restart()
-  expect server.unanswered() == :to_coordinator(:report(0, tally))
+  expect server.unanswered() is none
 }
 
 test "a repeated order gets the same parcel, even after a restart, and then `done`" {

@@ -6,13 +6,11 @@ pub spec fn owns(bucket: Bucket?, key: Key) -> Bool {
   bucket is some(own) and own.place.owns(key.hash)
 }
 
-pub spec fn Server.noted(self) -> Tally { @memory.noted }
-
 pub spec fn handles(before: Server, message: ToServer, after: Server, sent: [Message]) -> Bool {
   match message {
     :request(request, route) => handles_request(before, request, route, after, sent)
     :search(search) => identical(after, before) and handles_search(before, search, sent)
-    :noted(_) => identical(after, Server { ..before, memory: after.memory }) and sent.is_empty()
+    :noted(_) => identical(after, Server { ..before, noted: after.noted }) and sent.is_empty()
     :order(change) => handles_order(before, change, after, sent)
     :parcel(change, parcel) => handles_parcel(before, change, parcel, after, sent)
     :received(change, tally) => handles_received(before, change, tally, after, sent)
