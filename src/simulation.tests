@@ -71,6 +71,47 @@ test "clients that write one key at the same time each replace a different value
   expect (found + last).sorted() == ["a", "b", "c", "d", "nothing"]
 }
 
+type CrowdSize = Int where 1 <= it <= 400
+type Errand = put | get | delete | scan | restart_and_put
+
+fn errand_line(errand: Errand, number: Int) -> Text {
+  match errand {
+    :put => "put c{number} new{number} x"
+    :get => "get c{number} k1"
+    :delete => "delete c{number} k{number}"
+    :scan => "scan c{number} k1"
+    :restart_and_put => "restart client c{number}; put c{number} new{number} x"
+  }
+}
+
+// The messages that it takes to do all that the lines say, in an archive that starts small.
+fn messages_for(lines: [Text], faults: Faults, seed: Int) -> Int {
+  var simulation = Simulation(4, faults, seed), answers = 0
+  _ = simulation.play(`put ann k{1..8} x`)
+  for line in lines {
+    answers += simulation.play(line).count(news => news is :answered(_) | :scanned(_))
+  }
+
+  expect answers == simulation.cluster.clients.size - 1
+  overflows = simulation.cluster.servers.sum(server => server.gauge.tally.overflows)
+  expect simulation.cluster.coordinator.splits == overflows
+  simulation.network.sent
+}
+
+test "a crowd finishes, and costs at most a few times what its clients do in turn" (
+  seed: Int,
+  size: CrowdSize,
+  errands: [Errand; 2],
+  lose: Chance,
+  repeat: Chance,
+  crash: Chance,
+) {
+  set_time_limit(120s)
+  faults = Faults { lose, repeat, crash }
+  lines = List.filled_by(size, number => errand_line(errands[number % 2], number))
+  expect messages_for([lines.join("; ")], faults, seed) <= 5 * messages_for(lines, faults, seed)
+}
+
 test "a request to a server that's down is lost, and is answered when it's sent again" {
   var simulation = Simulation(4, Faults {}, 1)
   expect simulation.play("restart server 0; get ann a") is [
