@@ -27,6 +27,8 @@ None.
 15. A client that takes a retired client's name is a new client. None of its requests is taken for a
     repeat of the old one's, and no answer to the old one answers or corrects it. Rules 6 and 12 hold
     across the two.
+16. However many clients or restarts come together, rules 1 and 6 hold, and each overflow earns
+    exactly one split.
 
 ## Other rules
 - A bucket never refuses a record. `--capacity` only decides when it overflows.
@@ -47,8 +49,8 @@ None.
   correction may name a bucket that's still on its way, or just what the client believed already.
 - While its records are on their way to another server, a server holds requests that it can't serve.
 - A scan asks the buckets that its client believes in, and each that an answer shows to be missing.
-  It begins with up to 64, and each part that's newly answered lets it ask two more. After 50 ticks
-  with nothing to ask, or a restart, it begins that way again with the parts that it lacks.
+  It begins with up to 64, and each part that's newly answered lets it ask two more. After a wait with
+  nothing to ask, or a restart, it begins that way again with the parts that it lacks.
 - A spare ignores a scan that only believed in it, since the bucket that it rejoined is asked too. It
   forwards one that has had word of its bucket. A server never holds a scan: where it would hold a
   request, it ignores the scan, which asks again.
@@ -69,10 +71,14 @@ None.
 - A restart loses a client's two numbers, a server's held requests, and any message that arrives
   meanwhile. A client goes on with its open request, a scan keeps the answers that it has had, and a
   server only repeats a report that hasn't been noted.
-- A message takes 1 to 5 ticks, and a repeat up to 500. A node is down for 30, and tries again after
-  50. The run gives up after 1,000,000 with no request answered, no part of a scan newly answered
-  and no split or rejoin begun. It then shows no state. Very slow progress, as with `--lose 95`, can
-  end that way too.
+- A message takes 1 to 5 ticks, and a repeat up to 500. A node is down for 30, and tries again as
+  soon as it's back, or after waiting 50.
+- Under `--crash`, a client or a server waits longer by a random time: up to 30 ticks, times the
+  chance of a crash, for each node that's up and waiting. The coordinator doesn't. The simulation
+  keeps that count along with the timers, and no message carries it.
+- The run gives up after 1,000,000 ticks with no request answered, no part of a scan newly answered,
+  no report newly noted and no split or rejoin begun. It then shows no state. Very slow progress, as
+  with `--lose 95`, can end that way too.
 - It doesn't give up if every command is answered, every report has been heard and no change is open.
   The line ends then, and a server that's still repeating its report goes on during the next.
 - In the totals, `lost` counts messages that the network dropped, or that came to a node that was

@@ -95,6 +95,9 @@ a late answer to the old one.
 - **Bunched keys can leave many buckets empty.** The number of buckets follows single buckets'
   overflows and underflows, so one crowded pair stops all shrinking. 256 keys that are multiples of
   64 can be left with about 2,000 buckets.
+- **Under `--crash`, a crowd waits longer.** Any message may restart a server, so the more nodes are
+  waiting, the more thinly they spread their tries. 4,000 clients that store five records each at
+  `--repeat 20 --crash 5` take about 120,000 ticks, twice what they do with no faults.
 - **Memory grows with clients' names times buckets.** A message may come however late, so each
   bucket keeps its receipt for each name for good, even once that client has retired. 1,000 names
   and then 20,000 records take 330 MB. Clients that take one name in turn count as one.
@@ -175,13 +178,13 @@ A restart is a step of its own. Under `--crash`, even a message that's said abov
 or to be ignored, may restart the node that it comes to. A client then forgets its two numbers.
 
 No client can reach the records in a parcel until the taker has it, and the giver forwards nothing
-until it hears so. While faults go on, nothing limits that wait. With hundreds of clients at once, it
-can last until the run gives up, as REVIEWS.md shows.
+until it hears so. While faults go on, nothing limits that wait.
 
 ## What's only tested
 
 - That all work finishes once the faults stop, including requests and scans that meet an open
   change, and that the simulation passes on what each node sends and wakes it to try again.
+- That a crowd of clients finishes while the faults go on, what that costs, and when a run gives up.
 - That what a client is told is what its own request found, from end to end, and so that no new
   request is taken for a repeat.
 - That a scan, from end to end, lists all that it must and only values from its own time. The proofs
@@ -201,6 +204,7 @@ counts with that model after each delivery, and each scan with all that the mode
 src/simulation.tests has the model predict each split and rejoin under faults. test/run.sh takes
 100,000 records through every kind of fault, test/scan.sh scans as many, test/retire.sh retires as
 many clients, and test/splits.sh checks the splits for 20,000 against a model of its own.
+test/crowds.sh starts up to 100,000 clients together, and test/restarts.sh restarts as many servers.
 
 ## The code
 

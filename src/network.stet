@@ -22,7 +22,7 @@ type Scheduled { tick: Int, order: Int, event: Event }
 fn is_earlier(a: Scheduled, b: Scheduled) -> Bool { (a.tick, a.order) < (b.tick, b.order) }
 
 pub type Network {
-  faults: Faults,
+  pub readonly faults: Faults,
   rng: random.Rng,
   queue: Heap<Scheduled> = Heap(),
   scheduled: Int = 0,
@@ -91,6 +91,12 @@ pub fn Network.has_event_by(self, tick: Int) -> Bool {
 pub fn Network.draw_crash(edit self) -> Crash? {
   if not @happens(@faults.crash) { return none }
   if @happens(50) { :before_reading } else { :before_sending }
+}
+
+// From 0 to `most` ticks. If there's no choice it draws nothing, and so moves no later delay or
+// fault.
+pub fn Network.draw_wait(edit self, most: Size) -> Int {
+  if most == 0 { 0 } else { @rng.below(most + 1) }
 }
 
 fn Network.happens(edit self, chance: Percent) -> Bool { @rng.below(100) < chance }

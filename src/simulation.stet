@@ -145,10 +145,10 @@ fn Simulation.send(edit self, from: Node, messages: [Message]) {
   proved require every message in messages { @cluster.admits(message) }
 
   if @cluster.unanswered(from) is some(awaited) {
-    if messages.has(awaited) { @set_alarm(from, retry_wait) }
+    if messages.has(awaited) { @set_retry_alarm(from) }
   } else if @cluster.is_waiting(from) {
     // It's scanning, and only tries again once it has had nothing more to ask for a while.
-    if not messages.is_empty() { @set_alarm(from, retry_wait) }
+    if not messages.is_empty() { @set_retry_alarm(from) }
   } else {
     @alarms.swap_remove(from)
   }
@@ -178,17 +178,31 @@ fn Simulation.wake(edit self, node: Node) {
   if node is :client(name) { @work_through_backlog(name) }
 }
 
+// Where a message may restart its recipient, a crowd that tried again at a fixed rate would keep a
+// server down, and even a few nodes that stayed in step would keep each other out. So the tries are
+// spread at random, over the downtime that one from each waiting node would be expected to cause.
+// The coordinator goes first, since there's only one, and the others may be waiting for its change.
+fn Simulation.set_retry_alarm(edit self, node: Node) {
+  waiting = @alarms.size - @down.size
+  spread = if node is :coordinator { 0 } else { waiting * downtime * @network.faults.crash / 100 }
+  @set_alarm(node, retry_wait + @network.draw_wait(spread))
+}
+
 fn Simulation.set_alarm(edit self, node: Node, wait: Int) {
   @alarms[node] = @network.now + wait
   @network.set_alarm(node, @network.now + wait)
 }
 
-// The parts of a server's state whose changes are news.
-data Standing { tally: Tally = Tally {}, last_change: Int = 0 }
+// The parts of a server's state whose changes are news or progress.
+data Standing { tally: Tally = Tally {}, noted: Tally = Tally {}, last_change: Int = 0 }
 
 fn Simulation.standing_of(self, node: Node) -> Standing {
   if node is :server(address) and @cluster.servers.get(address) is some(server) {
-    return Standing { tally: server.gauge.tally, last_change: server.last_change }
+    return Standing {
+      tally: server.gauge.tally,
+      noted: server.noted,
+      last_change: server.last_change,
+    }
   }
 
   Standing {}
@@ -203,6 +217,8 @@ fn Simulation.notice_changes(edit self, message: Message, before: Standing) {
     @news.push(:handed_over(change, parcel.records.keys()))
   }
 
+  // The servers that are reporting make others wait longer, so it's progress when one is done.
+  if server.noted != before.noted { @last_progress = @network.now }
   if server.gauge.tally.overflows > before.tally.overflows { @news.push(:overflowed(address)) }
   if server.gauge.tally.underflows > before.tally.underflows { @news.push(:underflowed(address)) }
 }

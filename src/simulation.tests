@@ -191,6 +191,13 @@ test "it doesn't give up while splits are still being made" {
   expect simulation.network.now - last_answer > patience
 }
 
+test "a report that's noted counts as progress" {
+  var simulation = Simulation(4, Faults {}, 1)
+  seen = simulation.play("put ann 1 x; delete ann 1; restart coordinator")
+  expect seen.last() is some(:delivered(:coordinator, :to_server(0, :noted(_))))
+  expect simulation.last_progress == simulation.network.now
+}
+
 test "it gives up if nothing gets through" {
   var simulation = Simulation(4, each(Faults { lose: 100 }, Faults { crash: 100 }), 1)
   expect simulation.play("get ann a") fails Stalled {}
