@@ -168,6 +168,16 @@ fn one_bucket_shown(count: Str, records: Str, traffic: Str) -> CommandResult {
   CommandResult { stdout }
 }
 
+test "a carriage return ends a line" with scenarios {
+  stderr = "linhash: line 3: expected get CLIENT KEY\n"
+  with_tool(() => {
+    expect run_command("--quiet", input: "# header\rput a 1 x\rput a 2 y\r\nget a 1\r")
+      == one_bucket_shown("2 records", `1="x" 2="y"`, "messages 6, lost 0, repeated 0, restarts 0")
+    expect run_command("", input: "put a 1 x\r\n\rget a\r")
+      == CommandResult { exit_code: 2, stderr }
+  })
+}
+
 test "a range keeps its leading zeros" with scenarios {
   with_tool(() => {
     expect run_command("--quiet", input: "put a inv\{008..010} paid\n") == one_bucket_shown(
