@@ -178,6 +178,41 @@ test "a carriage return ends a line" with scenarios {
   })
 }
 
+table Ending      | written: Str {
+  line_feed       | "\n"
+  carriage_return | "\r"
+  both            | "\r\n"
+}
+
+table AnyLine | written: Str {
+  empty       | ""
+  blank       | " "
+  comment     | "# note"
+  put         | "put a k x y"
+  get         | "get a k"
+  show        | "show"
+  mistake     | "get a"
+}
+
+test "a script does the same, and names the same line for a mistake, however its lines end" (
+  lines: List<(AnyLine, Ending)>,
+  last: AnyLine,
+) with scenarios {
+  var plain = "", mixed = ""
+  for (line, ending) in lines {
+    plain += "{line.written}\n"
+    mixed += line.written
+
+    // A line feed that came straight after a carriage return wouldn't be an ending of its own.
+    mixed += if mixed.ends_with("\r") and ending == :line_feed { "\r\n" } else { ending.written }
+  }
+
+  with_tool(() => {
+    expect run_command("", input: mixed + last.written)
+      == run_command("", input: plain + last.written)
+  })
+}
+
 test "a range keeps its leading zeros" with scenarios {
   with_tool(() => {
     expect run_command("--quiet", input: "put a inv\{008..010} paid\n") == one_bucket_shown(
