@@ -30,6 +30,9 @@ the key had just before. A run ends by showing each bucket's records and what ea
 | `show` | Prints the buckets and the clients' beliefs. |
 | `# …` | A comment, on a line of its own. |
 
+A line ends at a line feed, a carriage return, or a carriage return and then a line feed, which is
+one ending. Mistakes number their lines that way.
+
 A key may have a range, as in `page{1..30}`. If either end has two or more digits and begins with 0,
 every number is padded with zeros to the length of the longer end, so `{8..010}` is 008, 009 and
 010. A key that's a number is its own hash, so you can tell where it will go. 007 and 7 share a

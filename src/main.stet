@@ -42,10 +42,13 @@ data BadLine { number: Int, mistake: Mistake }
 
 fn read_script(file: cli.File?) -> List<Step> {
   var steps = List<Step>(), number = 0
-  io.reader_or_stdin(file?.path()).each_line(bytes => {
-    number += 1
-    parsed = script.parse_line(bytes) catch mistake { fail BadLine { number, mistake } }
-    if parsed is some(line) { steps.push(Step { text: bytes.trim().utf8_lossy(), line }) }
+  io.reader_or_stdin(file?.path()).each_line(piece => {
+    // `each_line` has taken off an LF or a CR LF, but a CR alone ends a line too.
+    for bytes in piece.split('\r') {
+      number += 1
+      parsed = script.parse_line(bytes) catch mistake { fail BadLine { number, mistake } }
+      if parsed is some(line) { steps.push(Step { text: bytes.trim().utf8_lossy(), line }) }
+    }
   })
 
   steps

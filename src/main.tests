@@ -294,7 +294,7 @@ table Gap | written: Str {
   space   | " "
   spaces  | "   "
   tab     | "\t"
-  mixed   | " \t\r\u{c} "
+  mixed   | " \t\u{c} "
 }
 
 // Some of these also come earlier in the command, or mean something elsewhere in a script.
@@ -317,7 +317,7 @@ test "a get finds a value exactly as its put wrote it" (
   for (gap, word) in rest { value += gap.written + word.written }
   var put = "{gaps[0].written}"
   for at, part in ["put", "a", "k", value] { put += part + gaps[at + 1].written }
-  ending = each(";", "\n", "\r\n")
+  ending = each(";", "\n", "\r", "\r\n")
   with_tool(() => {
     output = run_command("", input: "{put}{ending}get a k").stdout
     expect output.contains("a get k: path 0, found {json.quote(value)}\n")
