@@ -213,6 +213,29 @@ test "a script does the same, and names the same line for a mistake, however its
   })
 }
 
+test "a comment after a command is refused, before any other mistake" with scenarios {
+  message = "a comment has to be alone on its line"
+  with_tool(() => {
+    expect run_command("", input: "put ann inv1 paid\nscan ann # everything\n")
+      == CommandResult { exit_code: 2, stderr: "linhash: line 2: {message}\n" }
+    expect run_command("", input: "get ann; put ann inv1 paid # by cheque\n")
+      == CommandResult { exit_code: 2, stderr: "linhash: line 1: {message}\n" }
+  })
+}
+
+test "a # in a longer word is data" with scenarios {
+  input = "  # a note; # and more\nput a #1 we are #1; put a 2 C#\nscan a #*\n"
+  listing = "a scan #*: found 1 record\n  #1=\"we are #1\"\n"
+  state = one_bucket_shown(
+    "2 records",
+    `2="C#" #1="we are #1"`,
+    "messages 6, lost 0, repeated 0, restarts 0",
+  )
+  with_tool(() => {
+    expect run_command("--quiet", input: input) == CommandResult { stdout: listing + state.stdout }
+  })
+}
+
 test "a range keeps its leading zeros" with scenarios {
   with_tool(() => {
     expect run_command("--quiet", input: "put a inv\{008..010} paid\n") == one_bucket_shown(
