@@ -54,6 +54,48 @@ test "each mistake is named" {
   expect parse_line("restart {node}") fails :bad_restart
 }
 
+table Opening | written: Str {
+  nothing     | ""
+  put         | "put a k"
+  get         | "get a"
+  scan        | "scan"
+  retire      | "retire"
+  restart     | "restart client"
+  show        | "show"
+}
+
+table Word         | written: Str {
+  mark             | "#"
+  plain            | "x"
+  begins_with_mark | "#1"
+  ends_with_mark   | "C#"
+  two_marks        | "##"
+  bad_range        | `{2..1}`
+}
+
+test "a line is refused for a comment just when a command has # as a word" (
+  first: (Opening, List<Word>),
+  others: List<(Opening, List<Word>)>,
+) {
+  commands = [first] + others
+  gap = each(" ", "\t")
+  line = commands
+    .map(((opening, words)) => {
+      opening.written + words.map(word => gap + word.written).join("")
+    })
+    .join(";")
+
+  is_comment = line.trim().starts_with("#")
+  has_mark = commands.any(((_, words)) => words.has(:mark))
+  var refusal = ""
+  _ = parse_line(line) catch mistake {
+    refusal = mistake.message
+    none
+  }
+
+  expect (refusal == "a comment has to be alone on its line") == (has_mark and not is_comment)
+}
+
 test "a malformed range is refused" {
   key = each(
     `{2..1}`,
