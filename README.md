@@ -41,6 +41,10 @@ bucket, but are two records.
 A value runs from its first word to its last, and keeps the spaces and tabs between them. It can't
 hold a `;`, which always ends a command.
 
+A comment has to be alone on its line, so a `#` that's a whole word of any command is a mistake, and
+comes before any other in that line's commands. No value has `#` as a word. A `#` in a longer word,
+as in `#1` or `C#`, is data, so `#note` after a command isn't a comment.
+
 Commands that are joined by `;` start together, and a line runs until every node has its answers.
 `--help` lists the options, and the same script and options always give the same run. It exits with
 2 for a mistake in either, with 1 if so much fails that the work that's left doesn't get done, and

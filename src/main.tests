@@ -325,7 +325,7 @@ table Word       | written: Str {
   verb           | "put"
   client         | "a"
   key            | "k"
-  comment        | "#"
+  comment        | "#note"
   range          | `{01..2}`
   quoted         | `"\t"`
   no_break_space | "\u{a0}"

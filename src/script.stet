@@ -22,6 +22,7 @@ pub data Span { first: Int, last: Int, width: Size } where 0 <= first <= last
 
 pub table Mistake | message: Str {
   not_utf8        | "this isn't UTF-8"
+  bad_comment     | "a comment has to be alone on its line"
   unknown_command | "expected put, get, delete, scan, retire, restart or show"
   bad_put         | "expected put CLIENT KEY VALUE"
   bad_get         | "expected get CLIENT KEY"
@@ -39,7 +40,13 @@ pub fn parse_line(bytes: [u8]) -> Line? {
   text = (bytes.utf8() else fail Mistake.not_utf8).trim()
   if text.is_empty() or text.starts_with("#") { return none }
   if text == "show" { return :show }
-  :commands(text.split(';').map(parse_command))
+
+  commands = text.split(';')
+  if text.has('#') and commands.any(command => command.words().has("#")) {
+    fail Mistake.bad_comment
+  }
+
+  :commands(commands.map(parse_command))
 }
 
 fn parse_command(command: Str) -> Command {
