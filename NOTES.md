@@ -49,8 +49,8 @@ None.
   correction may name a bucket that's still on its way, or just what the client believed already.
 - While its records are on their way to another server, a server holds requests that it can't serve.
 - A scan asks the buckets that its client believes in, and each that an answer shows to be missing.
-  It begins with up to 64, and each part that's newly answered lets it ask two more. After a wait with
-  nothing to ask, or a restart, it begins that way again with the parts that it lacks.
+  It begins with up to 64, and each part that's newly answered lets it ask two more. After a wait
+  with nothing to ask, or a restart, it begins that way again with the parts that it lacks.
 - A spare ignores a scan that only believed in it, since the bucket that it rejoined is asked too. It
   forwards one that has had word of its bucket. A server never holds a scan: where it would hold a
   request, it ignores the scan, which asks again.
@@ -79,8 +79,8 @@ None.
 - The run gives up after 1,000,000 ticks with no request answered, no part of a scan newly answered,
   no report newly noted and no split or rejoin begun. It then shows no state. Very slow progress, as
   with `--lose 95`, can end that way too.
-- It doesn't give up if every command is answered, every report has been heard and no change is open.
-  The line ends then, and a server that's still repeating its report goes on during the next.
+- It doesn't give up if every command is answered, every report has been heard and no change is
+  open. The line ends then, and a server that's still repeating its report goes on during the next.
 - In the totals, `lost` counts messages that the network dropped, or that came to a node that was
   down or a name that no client had. A repeat that's lost counts too, though `messages` leaves
   repeats out. `repeated` includes repeats that were still on their way at the end.

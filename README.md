@@ -138,8 +138,8 @@ deliver only messages that they cover.
   one change that's open. That splits the next bucket in the rotation, or rejoins the newest.
 - **Reports.** The coordinator never hears of more overflows or underflows than a server has
   counted, and until it has heard of them all, that server has a report to repeat.
-- **A restart leaves no node waiting for an answer that it wasn't waiting for already.** So a server
-  doesn't go back to repeating a report that has been noted.
+- **A restart doesn't change which nodes are waiting for an answer.** So a server doesn't go back to
+  repeating a report that has been noted.
 - **A bucket's answer to a scan is true when it's sent.** It has every matching record in the
   archive whose hash it answers for, with its value at that moment, and no other record.
 - **A scan changes nothing.** Its messages change no bucket, no count of overflows or underflows and

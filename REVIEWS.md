@@ -110,3 +110,8 @@ reports to the coordinator, nearly all lost.
   believe in over 20,000 buckets too many, and a scan of a million records under faults (7 s).
 - Keys such as `+5`, `0x5` and 2^64, `/` and `.` in patterns, clients named `coordinator` and `show`,
   and restarting the highest server, or a name that no client has.
+
+## Since these reviews
+
+Both bugs are fixed. So are three of the points for the owner: giving up on a script that has
+finished, a carriage return alone, and a comment after a command. The owner has left the others.
