@@ -784,3 +784,258 @@ test "the message for an unknown command names every command" with scenarios {
     expect run_command("", input: "dismiss ann\n") == CommandResult { exit_code: 2, stderr }
   })
 }
+
+test "show has a client that believes in a rejoined bucket, until a spare forwards its request"
+    with scenarios {
+  input = "put a 0 x\nput a 1 y\nget b 1\ndelete a 0\nshow\nget b 1\nshow\n"
+  stdout = """
+    > put a 0 x
+         4  a put 0 "x": path 0, found nothing
+    > put a 1 y
+         9  bucket 0 overflows
+        12  a put 1 "y": path 0, found nothing
+        14  bucket 0 splits, and new bucket 1 gets 1
+    > get b 1
+        33  b get 1: path 0 -> 1, found "y", corrected from (level 0, next 0) to (level 1, next 0)
+    > delete a 0
+        38  bucket 0 underflows
+        41  a delete 0: path 0, found "x"
+        47  bucket 1 rejoins bucket 0, which gets 1
+
+    1 record in 1 bucket (level 0, next 0)
+
+    bucket    hash ends in  records
+    0 (next)      anything  1="y"
+
+    client  believes           which is
+    a       (level 0, next 0)  up to date
+    b       (level 1, next 0)  1 bucket too many
+
+    > get b 1
+        63  b get 1: path 1 -> 0, found "y", corrected from (level 1, next 0) to (level 0, next 0)
+
+    1 record in 1 bucket (level 0, next 0)
+
+    bucket    hash ends in  records
+    0 (next)      anything  1="y"
+
+    client  believes           which is
+    a       (level 0, next 0)  up to date
+    b       (level 0, next 0)  up to date
+
+    overflows 1, splits 1, underflows 1, rejoins 1
+    messages 24, lost 0, repeated 0, restarts 0
+
+    """
+  with_tool(() => {
+    expect run_command("--capacity 1", input: input) == CommandResult { stdout }
+  })
+}
+
+test "a rejoin that overflows is split again" with scenarios {
+  input = "put a 0 x\nput a 2 x\nput a 4 x\nput a 6 x\nput a 8 x\nput a 1 x\ndelete a 1\n"
+  stdout = """
+    > put a 0 x
+         4  a put 0 "x": path 0, found nothing
+    > put a 2 x
+        12  a put 2 "x": path 0, found nothing
+    > put a 4 x
+        13  bucket 0 overflows
+        17  a put 4 "x": path 0, found nothing
+        18  bucket 0 splits, and new bucket 1 gets nothing
+    > put a 6 x
+        36  a put 6 "x": path 0, found nothing
+    > put a 8 x
+        39  bucket 0 overflows
+        41  a put 8 "x": path 0, found nothing
+        46  bucket 0 splits, and new bucket 2 gets 2 6
+    > put a 1 x
+        65  a put 1 "x": path 0 -> 1, found nothing, corrected from (level 0, next 0) to (level 1, next 1)
+    > delete a 1
+        67  bucket 1 underflows
+        68  a delete 1: path 1, found "x"
+        73  bucket 2 rejoins bucket 0, which gets 2 6
+        75  bucket 0 overflows
+        88  bucket 0 splits, and new bucket 2 gets 2 6
+
+    5 records in 3 buckets (level 1, next 1)
+
+    bucket    hash ends in  records
+    0                   00  0="x" 4="x" 8="x"
+    1 (next)             1  -
+    2                   10  2="x" 6="x"
+
+    client  believes           which is
+    a       (level 1, next 1)  up to date
+
+    overflows 3, splits 3, underflows 1, rejoins 1
+    messages 39, lost 0, repeated 0, restarts 0
+
+    """
+  with_tool(() => {
+    expect run_command("--capacity 2", input: input) == CommandResult { stdout }
+  })
+}
+
+test "--trace shows each message of a split and of a rejoin" with scenarios {
+  input = "put a 0 x\nput a 1 y\ndelete a 1\n"
+  stdout = """
+    > put a 0 x
+         3      client a -> server 0: a's request 1, put 0 "x"
+         4      server 0 -> client a: reply 1, found nothing
+         4  a put 0 "x": path 0, found nothing
+    > put a 1 y
+         9      client a -> server 0: a's request 2, put 1 "y"
+         9  bucket 0 overflows
+        12      server 0 -> client a: reply 2, found nothing
+        12  a put 1 "y": path 0, found nothing
+        12      server 0 -> coordinator: report 1 overflow and 0 underflows
+        14      coordinator -> server 0: order change 1 (split)
+        14  bucket 0 splits, and new bucket 1 gets 1
+        16      coordinator -> server 0: noted 1 overflow and 0 underflows
+        19      server 0 -> server 1: 1 record for change 1 (split)
+        23      server 1 -> server 0: received the records for change 1 (split), and has had 0 overflows and 0 underflows
+        25      server 0 -> coordinator: done with change 1 (split), whose taker has had 0 overflows and 0 underflows
+    > delete a 1
+        28      client a -> server 0: a's request 3, delete 1
+        31      server 0 -> server 1: a's request 3, delete 1
+        31  bucket 1 underflows
+        33      server 1 -> client a: reply 3, found "y"
+        33  a delete 1: path 0 -> 1, found "y", corrected from (level 0, next 0) to (level 1, next 0)
+        36      server 1 -> coordinator: report 0 overflows and 1 underflow
+        39      coordinator -> server 1: noted 0 overflows and 1 underflow
+        40      coordinator -> server 1: order change 2 (rejoin)
+        40  bucket 1 rejoins bucket 0, which gets nothing
+        43      server 1 -> server 0: 0 records for change 2 (rejoin)
+        44      server 0 -> server 1: received the records for change 2 (rejoin), and has had 1 overflow and 0 underflows
+        45      server 1 -> coordinator: done with change 2 (rejoin), whose taker has had 1 overflow and 0 underflows
+
+    1 record in 1 bucket (level 0, next 0)
+
+    bucket    hash ends in  records
+    0 (next)      anything  0="x"
+
+    client  believes           which is
+    a       (level 1, next 0)  1 bucket too many
+
+    overflows 1, splits 1, underflows 1, rejoins 1
+    messages 19, lost 0, repeated 0, restarts 0
+
+    """
+  with_tool(() => {
+    expect run_command("--capacity 1 --trace", input: input) == CommandResult { stdout }
+  })
+}
+
+test "a restart takes down a spare or a free name too, but not a node that's down" with scenarios {
+  input = "restart client a; restart server 9; restart server 9; get a 1\nrestart client ghost\n"
+  stdout = """
+    > restart client a; restart server 9; restart server 9; get a 1
+         0  client a goes down
+         0  server 9 goes down
+        30  client a is back
+        30  server 9 is back
+        34  a get 1: path 0, found nothing
+    > restart client ghost
+        34  client ghost goes down
+        64  client ghost is back
+
+    0 records in 1 bucket (level 0, next 0)
+
+    bucket    hash ends in  records
+    0 (next)      anything  -
+
+    client  believes           which is
+    a       (level 0, next 0)  up to date
+
+    overflows 0, splits 0, underflows 0, rejoins 0
+    messages 2, lost 0, repeated 0, restarts 3
+
+    """
+  with_tool(() => {
+    expect run_command("", input: input) == CommandResult { stdout }
+  })
+}
+
+test "the script goes on after a line whose report was never noted" with scenarios {
+  input = "put a 1 x\ndelete a 1\nrestart coordinator\n"
+  stdout = """
+    > put a 1 x
+    252557  a put 1 "x": path 0, found nothing
+    > delete a 1
+    253960  bucket 0 underflows
+    592811  a delete 1: path 0, found "x"
+    > restart coordinator
+    1592860  coordinator goes down
+    1592890  coordinator is back
+
+    0 records in 1 bucket (level 0, next 0)
+
+    bucket    hash ends in  records
+    0 (next)      anything  -
+
+    client  believes           which is
+    a       (level 0, next 0)  up to date
+
+    overflows 0, splits 0, underflows 1, rejoins 0
+    messages 59210, lost 58636, repeated 0, restarts 1
+
+    """
+  with_tool(() => {
+    expect run_command("--lose 99 --seed 38", input: input) == CommandResult { stdout }
+  })
+}
+
+test "clients write, scan and retire together under every kind of fault" with scenarios {
+  input = "put a \{1..3} x; put b \{4..6} y; scan c\ndelete a \{1..3}; retire a; scan b; get a 4\n"
+  stdout = """
+    c scan: found 4 records, corrected from (level 0, next 0) to (level 1, next 0)
+      1="x"
+      2="x"
+      4="y"
+      5="y"
+    b scan: found 5 records, corrected from (level 0, next 0) to (level 2, next 1)
+      2="x"
+      3="x"
+      4="y"
+      5="y"
+      6="y"
+
+    3 records in 4 buckets (level 2, next 0)
+
+    bucket    hash ends in  records
+    0 (next)            00  4="y"
+    1                   01  5="y"
+    2                   10  6="y"
+    3                   11  -
+
+    client  believes           which is
+    b       (level 2, next 1)  1 bucket too many
+    c       (level 1, next 0)  2 buckets too few
+    a       (level 0, next 0)  3 buckets too few
+
+    overflows 5, splits 5, underflows 2, rejoins 2
+    messages 196, lost 79, repeated 35, restarts 32
+
+    """
+  with_tool(() => {
+    expect run_command(
+      "--quiet --capacity 1 --lose 20 --repeat 20 --crash 20 --seed 7",
+      input: input,
+    ) == CommandResult { stdout }
+  })
+}
+
+test "a run that gives up shows no state, though the script asks for it" with scenarios {
+  with_tool(() => {
+    result = run_command("--quiet --crash 100", input: "scan a\nshow\n")
+    expect result.exit_code == 1 and result.stdout == "" and result.stderr.contains("gave up")
+  })
+}
+
+test "--quiet and --trace can't be used together" with scenarios {
+  with_tool(() => {
+    result = run_command("--quiet --trace", input: "put a 1 x\n")
+    expect result.exit_code == 2 and result.stdout == "" and result.stderr.contains("together")
+  })
+}
