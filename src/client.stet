@@ -92,17 +92,6 @@ pub fn Client.receive(edit self, reply: Reply) -> Answer? {
   answer
 }
 
-// The request to send again if no answer comes.
-pub fn Client.unanswered(self) -> Message? {
-  claim if @open_request is some(open) {
-    result is some(sent) and is_sent_as_believed(sent, open, @believed)
-  } else {
-    result is none
-  }
-
-  @addressed(try @open_request)
-}
-
 pub fn Client.begin_scan(edit self, filter: Filter) -> List<Message> {
   require not @is_waiting()
   claim @believed == old @believed and @name == old @name
@@ -162,7 +151,7 @@ pub fn Client.retry(edit self) -> List<Message> {
   claim identical(self, Client { ..old self, open_scan: @open_scan })
 
   if edit @open_scan is some(scan) { return scan.ask_afresh() }
-  if @unanswered() is some(request) { [request] } else { [] }
+  if @open_request is some(request) { [@addressed(request)] } else { [] }
 }
 
 fn Client.addressed(self, request: Request) -> Message {

@@ -13,7 +13,7 @@ test "a client asks bucket 0 until it's corrected, and again after a restart" {
   expect client.receive(reply_to(1, six_buckets)) is not none
   expect client.begin(Key("5"), :get).recipient() == :server(5)
   client.restart()
-  expect client.unanswered()?.recipient() == :server(0)
+  expect client.retry() is [:to_server(0, _)]
 }
 
 test "a late reply neither answers the next request nor corrects the client" {
@@ -22,12 +22,12 @@ test "a late reply neither answers the next request nor corrects the client" {
   _ = client.receive(reply_to(1, none))
   _ = client.begin(Key("5"), :get)
   expect client.receive(reply_to(1, six_buckets)) is none
-  expect client.believed == one_bucket and client.unanswered() is not none
+  expect client.believed == one_bucket and client.retry() is [:to_server(_, :request(_, _))]
 }
 
 test "a reply to an earlier session is ignored, though it has the open request's number" {
   var client = Client("ann", session: 2)
   _ = client.begin(Key("5"), :get)
   expect client.receive(reply_to(1, six_buckets)) is none
-  expect client.believed == one_bucket and client.unanswered() is not none
+  expect client.believed == one_bucket and client.retry() is [:to_server(_, :request(_, _))]
 }

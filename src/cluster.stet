@@ -1,6 +1,6 @@
 // Every node in one value, with no network between them. Whoever drives it chooses which messages
 // arrive, and when. No node is ever shown another's state.
-part cluster_rules, cluster_proofs
+part cluster_waiting, cluster_rules, cluster_proofs
 
 import ./bucket { Action, Bucket, Request, Serial, is_rejoined, is_served, remembers }
 import ./client { Answer, Client, Listing }
@@ -188,12 +188,6 @@ fn Cluster.add_spares_up_to(edit self, address: Address) {
   while @servers.size <= address { @servers.push(Server(@servers.size, @capacity)) }
 }
 
-// Whether a node will try again if no answer comes.
-pub fn Cluster.is_waiting(self, node: Node) -> Bool {
-  if node is :client(name) { return @clients.get(name)?.is_waiting() else false }
-  @unanswered(node) is not none
-}
-
 // Whether all the work is done. A server may still be repeating a report that has been heard.
 pub fn Cluster.is_settled(self) -> Bool {
   // Each overflow that any server has counted has had its split.
@@ -208,26 +202,6 @@ pub fn Cluster.is_settled(self) -> Bool {
     and @servers.all(server => {
       server.gauge.tally == (@coordinator.heard.get(server.address) else Tally {})
     })
-}
-
-// Has a node try again, if it's waiting.
-pub fn Cluster.retry(edit self, node: Node) -> List<Message> {
-  claim every sent in result { @admits(sent) }
-  claim identical(self, Cluster { ..old self, clients: @clients })
-
-  if node is :client(name) and edit @clients.get(name) is some(client) { return client.retry() }
-  if @unanswered(node) is some(message) { [message] } else { [] }
-}
-
-// The message that a node will send again if no answer comes. A scan has no one such message.
-pub fn Cluster.unanswered(self, node: Node) -> Message? {
-  claim if result is some(message) { @admits(message) }
-
-  match node {
-    :coordinator => @coordinator.unanswered()
-    :server(address) => (try @servers.get(address)).unanswered()
-    :client(name) => (try @clients.get(name)).unanswered()
-  }
 }
 
 // A node that hasn't been used yet has nothing to forget.

@@ -213,7 +213,8 @@ fn Trial.retry_all(edit self) -> Answer? {
 // change. That takes one more. Returns the last answer.
 fn Trial.settle(edit self) -> Answer? {
   last = @retry_all()
-  expect @nodes().all(node => @cluster.unanswered(node) is none)
+  waiting = @nodes().filter(node => @cluster.is_waiting(node))
+  expect waiting.all(node => node is :client(name) and @cluster.clients[name].open_scan is not none)
   expect @scans.all((_, scan) => scan.has_met_a_change)
 
   if not @scans.is_empty() { _ = @retry_all() }

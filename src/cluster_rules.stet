@@ -248,7 +248,7 @@ pub proof fn no_overflow_goes_unheard(cluster: Cluster, address: Address) {
   require address < cluster.servers.size
 
   spec server = cluster.servers[address]
-  claim if server.unanswered() is none {
+  claim if server.retry().is_empty() {
     heard_from(cluster.coordinator, address) == server.gauge.tally
   }
 }

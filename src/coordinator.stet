@@ -148,7 +148,7 @@ pub fn Coordinator.receive(edit self, message: ToCoordinator) -> List<Message> {
       @rejoins += 1
     }
 
-    if @unanswered() is some(order) { sent.push(order) }
+    if @open_change is some(change) { sent.push(order_for(change)) }
   }
 
   sent
@@ -162,17 +162,19 @@ fn Coordinator.report_in(self, message: ToCoordinator) -> (Address, Tally)? {
   }
 }
 
-// The message to send again if no answer comes.
-pub fn Coordinator.unanswered(self) -> Message? {
+pub fn Coordinator.is_waiting(self) -> Bool { @open_change is not none }
+
+pub fn Coordinator.retry(self) -> List<Message> {
   claim if @open_change is some(open) {
-    result is some(:to_server(address, :order(order))) and order == open and address == open.giver()
+    result is [:to_server(address, :order(order))] and order == open and address == open.giver()
   } else {
-    result is none
+    result.is_empty()
   }
 
-  change = try @open_change
-  :to_server(change.giver(), :order(change))
+  if @open_change is some(change) { [order_for(change)] } else { [] }
 }
+
+fn order_for(change: Change) -> Message { :to_server(change.giver(), :order(change)) }
 
 spec fn is_old_news(tally: Tally, heard: Tally?) -> Bool {
   heard is some(most) and tally.overflows <= most.overflows and tally.underflows <= most.underflows

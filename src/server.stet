@@ -110,15 +110,16 @@ pub fn Server.receive(edit self, message: ToServer) -> List<Message> {
   sent
 }
 
-// The message to send again if no answer comes.
-pub fn Server.unanswered(self) -> Message? {
+pub fn Server.is_waiting(self) -> Bool { @noted != @gauge.tally }
+
+pub fn Server.retry(self) -> List<Message> {
   claim if @noted == @gauge.tally {
-    result is none
+    not @is_waiting() and result.is_empty()
   } else {
-    result is some(sent) and is_report(sent, self)
+    @is_waiting() and result is [sent] and is_report(sent, self)
   }
 
-  if @noted == @gauge.tally { none } else { @report() }
+  if @is_waiting() { [@report()] } else { [] }
 }
 
 fn Server.report(self) -> Message { :to_coordinator(:report(@address, @gauge.tally)) }

@@ -42,13 +42,13 @@ test "an overflow is reported until it's noted, whatever restarts come before or
   tally = Tally { overflows: 1 }
   var server = overflowed()
   _ = server.receive(:noted(Tally {}))
-  expect server.unanswered() == :to_coordinator(:report(0, tally))
+  expect server.retry() == [:to_coordinator(:report(0, tally))]
   server.restart()
-  expect server.unanswered() == :to_coordinator(:report(0, tally))
+  expect server.retry() == [:to_coordinator(:report(0, tally))]
   _ = server.receive(:noted(tally))
-  expect server.unanswered() is none
+  expect server.retry().is_empty()
   server.restart()
-  expect server.unanswered() is none
+  expect server.retry().is_empty()
 }
 
 test "a repeated order gets the same parcel, even after a restart, and then `done`" {

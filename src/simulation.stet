@@ -1,7 +1,7 @@
 // Runs a cluster on the simulated network: it carries the messages, keeps each node's retry timer,
 // and takes nodes down and brings them back.
 import ./client { Answer, Listing }
-import ./cluster { Cluster }
+import ./cluster { Cluster, sets_timer }
 import ./gauge { Capacity, Tally }
 import ./key { Key }
 import ./layout { Address }
@@ -144,13 +144,10 @@ fn Simulation.arrive(edit self, from: Node, message: Message) {
 fn Simulation.send(edit self, from: Node, messages: [Message]) {
   proved require every message in messages { @cluster.admits(message) }
 
-  if @cluster.unanswered(from) is some(awaited) {
-    if messages.has(awaited) { @set_retry_alarm(from) }
-  } else if @cluster.is_waiting(from) {
-    // It's scanning, and only tries again once it has had nothing more to ask for a while.
-    if not messages.is_empty() { @set_retry_alarm(from) }
-  } else {
+  if not @cluster.is_waiting(from) {
     @alarms.swap_remove(from)
+  } else if messages.any(message => sets_timer(from, message)) {
+    @set_retry_alarm(from)
   }
 
   for message in messages {
