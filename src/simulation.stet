@@ -8,10 +8,9 @@ import ./layout { Address }
 import ./message { Change, Message, Node }
 import ./network { Faults, Network, longest_delay }
 import ./script { Batch, Command, Job }
+import ./timers { Timers }
 
-// In ticks. The wait is longer than an answer takes when nothing fails.
-const retry_wait = 50
-const downtime = 30
+// How many ticks may pass with no progress.
 pub const patience = 1_000_000
 
 // What an onlooker sees.
@@ -39,9 +38,7 @@ pub type Simulation {
   pub readonly lost: Int = 0,
   // What has yet to begin under each name. All that follows a `retire` is for a new client.
   backlogs: Map<Text, Deque<Job>> = Map(),
-  down: Set<Node> = Set(),
-  // When each node that's down comes back, and when each that's waiting tries again.
-  alarms: Map<Node, Int> = Map(),
+  timers: Timers = Timers(),
   last_progress: Int = 0,
   // A scan doesn't wait for spares, so it may be complete before all its messages have arrived.
   scan_messages_due: Int = 0,
@@ -78,7 +75,7 @@ pub fn Simulation.run<E>(edit self, commands: [Command], tell: fn(Int, News) fai
     }
 
     @news.clear()
-    if @alarms.is_empty() and not @network.has_event_by(@scan_messages_due) { return }
+    if @timers.is_empty() and not @network.has_event_by(@scan_messages_due) { return }
     if @network.now - @last_progress > patience {
       if @cluster.is_settled() { return }
       fail Stalled {}
@@ -86,7 +83,7 @@ pub fn Simulation.run<E>(edit self, commands: [Command], tell: fn(Int, News) fai
 
     match @network.next() else panic("an alarm was never scheduled") {
       :arrival(from, message) => @arrive(from, message)
-      :alarm(node) => if @alarms.get(node) == @network.now { @wake(node) }
+      :alarm(node) => if @timers.is_due(node, @network.now) { @wake(node) }
     }
   }
 }
@@ -94,7 +91,7 @@ pub fn Simulation.run<E>(edit self, commands: [Command], tell: fn(Int, News) fai
 // Goes on until the client has to wait. Retiring takes no time, so that may be several jobs on.
 fn Simulation.work_through_backlog(edit self, client: Str) {
   node = Node.client(client)
-  while not @down.has(node) and not @cluster.is_waiting(node) {
+  while not @timers.is_down(node) and not @cluster.is_waiting(node) {
     edit backlog = @backlogs.get(client) else return
     match backlog.pop_front() else return {
       :retire => if @cluster.retire(client) { @news.push(:retired(client)) }
@@ -113,7 +110,7 @@ fn Simulation.work_through_backlog(edit self, client: Str) {
 
 fn Simulation.is_listening(self, node: Node) -> Bool {
   if node is :client(name) and not @cluster.clients.has(name) { return false }
-  not @down.has(node)
+  not @timers.is_down(node)
 }
 
 fn Simulation.arrive(edit self, from: Node, message: Message) {
@@ -145,9 +142,9 @@ fn Simulation.send(edit self, from: Node, messages: [Message]) {
   proved require every message in messages { @cluster.admits(message) }
 
   if not @cluster.is_waiting(from) {
-    @alarms.swap_remove(from)
+    @timers.clear_retry(from)
   } else if messages.any(message => sets_timer(from, message)) {
-    @set_retry_alarm(from)
+    @timers.set_retry(from, edit @network)
   }
 
   for message in messages {
@@ -160,34 +157,18 @@ fn Simulation.send(edit self, from: Node, messages: [Message]) {
 }
 
 fn Simulation.take_down(edit self, node: Node) {
-  if @down.has(node) { return }
-  @down.add(node)
+  if @timers.is_down(node) { return }
+  @timers.begin_downtime(node, edit @network)
   @restarts += 1
   @cluster.restart(node)
-  @set_alarm(node, downtime)
   @news.push(:went_down(node))
 }
 
 fn Simulation.wake(edit self, node: Node) {
-  @alarms.swap_remove(node)
-  if @down.swap_remove(node) { @news.push(:came_up(node)) }
+  @timers.clear_retry(node)
+  if @timers.end_downtime(node) { @news.push(:came_up(node)) }
   @send(node, @cluster.retry(node))
   if node is :client(name) { @work_through_backlog(name) }
-}
-
-// Where a message may restart its recipient, a crowd that tried again at a fixed rate would keep a
-// server down, and even a few nodes that stayed in step would keep each other out. So the tries are
-// spread at random, over the downtime that one from each waiting node would be expected to cause.
-// The coordinator goes first, since there's only one, and the others may be waiting for its change.
-fn Simulation.set_retry_alarm(edit self, node: Node) {
-  waiting = @alarms.size - @down.size
-  spread = if node is :coordinator { 0 } else { waiting * downtime * @network.faults.crash / 100 }
-  @set_alarm(node, retry_wait + @network.draw_wait(spread))
-}
-
-fn Simulation.set_alarm(edit self, node: Node, wait: Int) {
-  @alarms[node] = @network.now + wait
-  @network.set_alarm(node, @network.now + wait)
 }
 
 // The parts of a server's state whose changes are news or progress.
