@@ -3,13 +3,14 @@
 part cluster_waiting, cluster_rules, cluster_proofs
 
 import ./bucket { Action, Bucket, Request, Serial, is_rejoined, is_served, remembers }
-import ./client { Answer, Client, Listing }
+import ./client { Client }
 import ./coordinator { Coordinator }
 import ./filter { Filter }
 import ./gauge { Capacity, Tally }
 import ./key { Key }
 import ./layout { Address, Layout, Place, growth_readdresses_only_the_next_bucket, place_in }
 import ./message { Change, Message, Node, Query, Route, Search, ToClient, ToServer }
+import ./reaction { Reaction }
 import ./routing {
   corrections_mend_the_mistake, corrections_never_overshoot, every_bucket_can_correct, hop,
 }
@@ -43,15 +44,6 @@ pub type Cluster {
   // A serial that's spent or retired stays so, whoever takes the name.
   claim every _, client in @clients { client.last_serial.session <= @sessions }
   claim every pub method { keeps_serials(old self, self) }
-
-// What a node did with one message.
-pub data Reaction {
-  sent: List<Message> = [],
-  answer: Answer? = none,
-  // Whether it newly answered a part of a scan. If that was the last part, there's a listing.
-  advances_scan: Bool = false,
-  listing: Listing? = none,
-}
 
 pub fn Cluster.new(capacity: Capacity) -> Cluster {
   claim result.capacity == capacity
@@ -146,16 +138,12 @@ pub fn Cluster.deliver(edit self, message: Message) -> Reaction {
       Reaction { sent }
     }
     :to_client(name, _) if not @clients.has(name) => Reaction {}
-    :to_client(name, :reply(reply)) => Reaction { answer: @clients[name].receive(reply) }
-    :to_client(name, :matches(matches)) => match take @clients[name].receive_matches(matches) {
-      none => Reaction {}
-      some(:asks(sent)) => Reaction { sent, advances_scan: true }
-      some(:complete(listing)) => Reaction { advances_scan: true, listing }
-    }
+    :to_client(name, body) => reaction.of_client(edit @clients[name], body)
     :to_server(address, body) => {
       @add_spares_up_to(address)
       spec ready = self
-      sent = @servers[address].receive(body)
+      outcome = reaction.of_server(edit @servers[address], body)
+      spec sent = outcome.sent
       prove is_server_step(ready, address, body, without_report(sent), self)
       prove every key: Key { keeps_record(ready, message, self, key) } by {
         a_server_keeps_each_record(ready, address, body, without_report(sent), self, key)
@@ -168,7 +156,7 @@ pub fn Cluster.deliver(edit self, message: Message) -> Reaction {
         }
       }
 
-      Reaction { sent }
+      outcome
     }
   }
 }

@@ -2,6 +2,7 @@
 // deliver any of them at any time. Each step is checked against the plain model.
 import random
 import ./bucket { Bucket, Request, Serial }
+import ./client { Answer, Listing }
 import ./filter { Pattern }
 import ./model { Model, home }
 
@@ -108,11 +109,11 @@ fn Trial.deliver(edit self, message: Message) -> Answer? {
     }
   }
 
-  if reaction.answer is some(answer) {
+  if reaction.progress is some(:answered(answer)) {
     expect answer.reply.receipt.found == @found[(answer.request.client, answer.request.serial)]
   }
 
-  if reaction.listing is some(listing) { @check_listing(listing) }
+  if reaction.progress is some(:scanned(listing)) { @check_listing(listing) }
   if @cluster.coordinator.open_change is not none {
     for _, edit scan in @scans { scan.has_met_a_change = true }
   }
@@ -148,7 +149,7 @@ fn Trial.deliver(edit self, message: Message) -> Answer? {
   expect @cluster.servers.sum(server => server.gauge.tally.underflows) == @model.underflows
   expect @cluster.coordinator.splits <= @model.overflows
   expect @cluster.coordinator.rejoins <= @model.underflows
-  reaction.answer
+  if reaction.progress is some(:answered(answer)) { answer } else { none }
 }
 
 fn Trial.begin_any_request(edit self, is_growing: Bool) {

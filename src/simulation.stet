@@ -2,11 +2,12 @@
 // and takes nodes down and brings them back.
 import ./client { Answer, Listing }
 import ./cluster { Cluster, sets_timer }
-import ./gauge { Capacity, Tally }
+import ./gauge { Capacity }
 import ./key { Key }
 import ./layout { Address }
 import ./message { Change, Message, Node }
 import ./network { Faults, Network, longest_delay }
+import ./reaction { Reaction }
 import ./script { Batch, Command, Job }
 import ./timers { Timers }
 
@@ -126,15 +127,25 @@ fn Simulation.arrive(edit self, from: Node, message: Message) {
   }
 
   @news.push(:delivered(from, message))
-  before = @standing_of(node)
   reaction = @cluster.deliver(message)
-  @notice_changes(message, before)
-  if reaction.answer is not none or reaction.advances_scan { @last_progress = @network.now }
-  if reaction.answer is some(answer) { @news.push(:answered(answer)) }
-  if reaction.listing is some(listing) { @news.push(:scanned(listing)) }
+  if reaction.progress is not none { @last_progress = @network.now }
+  @add_news_of(node, reaction)
 
   if crash == :before_sending { @take_down(node) } else { @send(node, reaction.sent) }
   if node is :client(name) { @work_through_backlog(name) }
+}
+
+fn Simulation.add_news_of(edit self, node: Node, reaction: Reaction) {
+  match reaction.progress {
+    some(:answered(answer)) => @news.push(:answered(answer))
+    some(:scanned(listing)) => @news.push(:scanned(listing))
+    some(:handed_over(change, keys)) => @news.push(:handed_over(change, keys))
+    some(:partly_scanned | :report_noted) | none => {}
+  }
+
+  :server(address) = node else return
+  if reaction.has_overflowed { @news.push(:overflowed(address)) }
+  if reaction.has_underflowed { @news.push(:underflowed(address)) }
 }
 
 // Sends what a node has to say, and sets or clears its retry timer.
@@ -169,34 +180,4 @@ fn Simulation.wake(edit self, node: Node) {
   if @timers.end_downtime(node) { @news.push(:came_up(node)) }
   @send(node, @cluster.retry(node))
   if node is :client(name) { @work_through_backlog(name) }
-}
-
-// The parts of a server's state whose changes are news or progress.
-data Standing { tally: Tally = Tally {}, noted: Tally = Tally {}, last_change: Int = 0 }
-
-fn Simulation.standing_of(self, node: Node) -> Standing {
-  if node is :server(address) and @cluster.servers.get(address) is some(server) {
-    return Standing {
-      tally: server.gauge.tally,
-      noted: server.noted,
-      last_change: server.last_change,
-    }
-  }
-
-  Standing {}
-}
-
-fn Simulation.notice_changes(edit self, message: Message, before: Standing) {
-  :to_server(address, body) = message else return
-  server = @cluster.servers[address]
-  if body is :order(change) and server.last_change != before.last_change {
-    parcel = server.parcel else panic("a server took an order, but made no parcel")
-    @last_progress = @network.now
-    @news.push(:handed_over(change, parcel.records.keys()))
-  }
-
-  // The servers that are reporting make others wait longer, so it's progress when one is done.
-  if server.noted != before.noted { @last_progress = @network.now }
-  if server.gauge.tally.overflows > before.tally.overflows { @news.push(:overflowed(address)) }
-  if server.gauge.tally.underflows > before.tally.underflows { @news.push(:underflowed(address)) }
 }
