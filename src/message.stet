@@ -88,3 +88,7 @@ pub fn Message.recipient(self) -> Node {
     :to_client(name, _) => :client(name)
   }
 }
+
+pub fn Message.is_for_scan(self) -> Bool {
+  self is :to_server(_, :search(_)) | :to_client(_, :matches(_))
+}

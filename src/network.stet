@@ -8,7 +8,7 @@ pub type Percent = Int where 0 <= it <= 100, "must be from 0 to 100"
 pub data Faults { lose: Percent = 0, repeat: Percent = 0, crash: Percent = 0 }
 
 // In ticks. A repeat may come long after its request was answered and its bucket split.
-pub const longest_delay = 5
+const longest_delay = 5
 const longest_repeat_delay = 500
 
 pub type Event = arrival(Node, Message) | alarm(Node)
@@ -26,6 +26,8 @@ pub type Network {
   rng: random.Rng,
   queue: Heap<Scheduled> = Heap(),
   scheduled: Int = 0,
+  // The tick by which each scan's messages will have arrived, apart from repeats.
+  scan_messages_due: Int = 0,
   pub readonly now: Int = 0,
   pub readonly sent: Int = 0,
   pub readonly repeated: Int = 0,
@@ -57,6 +59,7 @@ pub fn Network.send(edit self, from: Node, take message: Message) -> Bool {
   }
 
   @sent += 1
+  if message.is_for_scan() { @scan_messages_due = @now + longest_delay }
   if @happens(@faults.repeat) {
     @repeated += 1
     @schedule(@now + 1 + @rng.below(longest_repeat_delay), :arrival(from, message))
@@ -84,8 +87,9 @@ pub fn Network.next(edit self) -> Event? {
   event
 }
 
-pub fn Network.has_event_by(self, tick: Int) -> Bool {
-  @queue.peek() is some(first) and first.tick <= tick
+// Whether a scan's message may still be on its way. Repeats don't count.
+pub fn Network.may_carry_scan(self) -> Bool {
+  @queue.peek() is some(first) and first.tick <= @scan_messages_due
 }
 
 pub fn Network.draw_crash(edit self) -> Crash? {

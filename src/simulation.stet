@@ -6,7 +6,7 @@ import ./gauge { Capacity }
 import ./key { Key }
 import ./layout { Address }
 import ./message { Change, Message, Node }
-import ./network { Faults, Network, longest_delay }
+import ./network { Faults, Network }
 import ./reaction { Reaction }
 import ./script { Batch, Command, Job }
 import ./timers { Timers }
@@ -30,19 +30,20 @@ pub type News =
 // So much has failed that nothing got done for `patience` ticks, though there was work to do.
 pub data Stalled {}
 
+type LineStatus = running | finished | stalled
+
 pub type Simulation {
   pub readonly cluster: Cluster,
   pub readonly network: Network,
   pub readonly restarts: Int = 0,
-  // Messages that the network dropped or that nobody was listening for. They're counted as the news
-  // is told, so that the total can't differ from the trace.
+  // Messages that the network dropped or that nobody was listening for.
   pub readonly lost: Int = 0,
   // What has yet to begin under each name. All that follows a `retire` is for a new client.
   backlogs: Map<Text, Deque<Job>> = Map(),
   timers: Timers = Timers(),
+  // The tick of the latest `Progress`, or of the line's start if there has been none since.
   last_progress: Int = 0,
-  // A scan doesn't wait for spares, so it may be complete before all its messages have arrived.
-  scan_messages_due: Int = 0,
+  // What has happened at this tick, and hasn't been told yet.
   news: List<News> = [],
 }
   // This is what lets the cluster's claims cover every run.
@@ -54,10 +55,23 @@ pub fn Simulation.new(capacity: Capacity, faults: Faults, seed: Int) -> Simulati
   Simulation { cluster: Cluster(capacity), network: Network(faults, seed) }
 }
 
-// Starts the commands together, and runs until every node is up and has its answers. Repeats that
-// are still on their way then arrive during later commands. If patience runs out when all the work
-// is done, the reports that were never noted are left for later too.
+// Starts a line's commands together, and runs until the line is finished. Repeats that are still on
+// their way then arrive during later lines.
 pub fn Simulation.run<E>(edit self, commands: [Command], tell: fn(Int, News) fails E) {
+  @start_line(commands)
+  loop {
+    for news in @news { tell(@network.now, news) }
+    @news.clear()
+    match @line_status() {
+      :running => @take_next_event()
+      :finished => return
+      :stalled => fail Stalled {}
+    }
+  }
+}
+
+fn Simulation.start_line(edit self, commands: [Command]) {
+  @last_progress = @network.now
   for command in commands {
     match command {
       :restart(node) => @take_down(node)
@@ -67,25 +81,22 @@ pub fn Simulation.run<E>(edit self, commands: [Command], tell: fn(Int, News) fai
       }
     }
   }
+}
 
-  @last_progress = @network.now
-  loop {
-    for news in @news {
-      if news is :lost(_, _) { @lost += 1 }
-      tell(@network.now, news)
-    }
+fn Simulation.line_status(self) -> LineStatus {
+  // With no timers, every node is up and has its answers. But a scan doesn't wait for spares, so it
+  // may be complete before all its messages have arrived.
+  if @timers.is_empty() and not @network.may_carry_scan() { return :finished }
+  if @network.now - @last_progress <= patience { return :running }
 
-    @news.clear()
-    if @timers.is_empty() and not @network.has_event_by(@scan_messages_due) { return }
-    if @network.now - @last_progress > patience {
-      if @cluster.is_settled() { return }
-      fail Stalled {}
-    }
+  // If all the work is done, the reports that were never noted are left for later lines.
+  if @cluster.is_settled() { :finished } else { :stalled }
+}
 
-    match @network.next() else panic("an alarm was never scheduled") {
-      :arrival(from, message) => @arrive(from, message)
-      :alarm(node) => if @timers.is_due(node, @network.now) { @wake(node) }
-    }
+fn Simulation.take_next_event(edit self) {
+  match @network.next() else panic("an alarm was never scheduled") {
+    :arrival(from, message) => @arrive(from, message)
+    :alarm(node) => if @timers.is_due(node, @network.now) { @wake(node) }
   }
 }
 
@@ -96,14 +107,14 @@ fn Simulation.work_through_backlog(edit self, client: Str) {
     edit backlog = @backlogs.get(client) else return
     match backlog.pop_front() else return {
       :retire => if @cluster.retire(client) { @news.push(:retired(client)) }
-      :scan(filter) => @send(node, @cluster.begin_scan(client, filter))
+      :scan(filter) => @end_step(node, @cluster.begin_scan(client, filter))
       :batch(batch) => {
         (name, rest) = batch.keys.split_first()
         if rest is some(keys) {
           backlog.push_front(:batch(Batch { keys, action: batch.action }))
         }
 
-        @send(node, [@cluster.begin(client, Key(name), batch.action)])
+        @end_step(node, [@cluster.begin(client, Key(name), batch.action)])
       }
     }
   }
@@ -122,7 +133,7 @@ fn Simulation.arrive(edit self, from: Node, message: Message) {
   crash = if is_listening { @network.draw_crash() } else { none }
   if crash == :before_reading { @take_down(node) }
   if not is_listening or crash == :before_reading {
-    @news.push(:lost(from, message))
+    @lose(from, message)
     return
   }
 
@@ -131,7 +142,7 @@ fn Simulation.arrive(edit self, from: Node, message: Message) {
   if reaction.progress is not none { @last_progress = @network.now }
   @add_news_of(node, reaction)
 
-  if crash == :before_sending { @take_down(node) } else { @send(node, reaction.sent) }
+  if crash == :before_sending { @take_down(node) } else { @end_step(node, reaction.sent) }
   if node is :client(name) { @work_through_backlog(name) }
 }
 
@@ -148,23 +159,28 @@ fn Simulation.add_news_of(edit self, node: Node, reaction: Reaction) {
   if reaction.has_underflowed { @news.push(:underflowed(address)) }
 }
 
-// Sends what a node has to say, and sets or clears its retry timer.
-fn Simulation.send(edit self, from: Node, messages: [Message]) {
-  proved require every message in messages { @cluster.admits(message) }
+// The timer and the messages both draw from the seed, so swapping them would change its run.
+fn Simulation.end_step(edit self, node: Node, sent: [Message]) {
+  proved require every message in sent { @cluster.admits(message) }
 
-  if not @cluster.is_waiting(from) {
-    @timers.clear_retry(from)
-  } else if messages.any(message => sets_timer(from, message)) {
-    @timers.set_retry(from, edit @network)
+  @update_retry_timer(node, sent)
+  for message in sent {
+    if not @network.send(node, message) { @lose(node, message) }
   }
+}
 
-  for message in messages {
-    if message is :to_server(_, :search(_)) | :to_client(_, :matches(_)) {
-      @scan_messages_due = @network.now + longest_delay
-    }
-
-    if not @network.send(from, message) { @news.push(:lost(from, message)) }
+fn Simulation.update_retry_timer(edit self, node: Node, sent: [Message]) {
+  if not @cluster.is_waiting(node) {
+    @timers.clear_retry(node)
+  } else if sent.any(message => sets_timer(node, message)) {
+    @timers.set_retry(node, edit @network)
   }
+}
+
+// Every loss comes through here, so that the total can't differ from the trace.
+fn Simulation.lose(edit self, from: Node, message: Message) {
+  @lost += 1
+  @news.push(:lost(from, message))
 }
 
 fn Simulation.take_down(edit self, node: Node) {
@@ -178,6 +194,6 @@ fn Simulation.take_down(edit self, node: Node) {
 fn Simulation.wake(edit self, node: Node) {
   @timers.clear_retry(node)
   if @timers.end_downtime(node) { @news.push(:came_up(node)) }
-  @send(node, @cluster.retry(node))
+  @end_step(node, @cluster.retry(node))
   if node is :client(name) { @work_through_backlog(name) }
 }
