@@ -1,8 +1,10 @@
 // The node that decides when the archive grows or shrinks. Clients never talk to it, and it never
 // sees a key. All of its state is saved, so a restart loses only the messages that it misses.
+part coordinator_rules
+
 import ./gauge { Tally }
 import ./layout { Address, Layout, one_bucket }
-import ./message { Change, Message, ToCoordinator }
+import ./message { Change, ChangeKind, Message, ToCoordinator }
 
 pub type Coordinator {
   // The layout as it will be once `open_change` is done.
@@ -38,94 +40,24 @@ data Owed { splits: Size = 0, rejoins: Size = 0 }
 pub fn Coordinator.new() -> Coordinator { Coordinator {} }
 
 pub fn Coordinator.receive(edit self, message: ToCoordinator) -> List<Message> {
-  spec report = (old self).report_in(message)
+  // coordinator_rules.stet defines these.
+  claim hears_report(old self, message, self)
+  claim ignores_old_news(old self, message, self)
+  claim owes_rejoins(old self, message, self)
+  claim acknowledges_report(message, result)
+  claim closes_change(old self, message, self)
+  claim begins_what_is_owed(old self, message, self)
+  claim follows_rotation(old self, message, self)
+  claim sends_order(old self, message, self, result)
 
-  // A report that's no newer than one that it has heard changes nothing.
-  claim if message is :report(address, tally) and is_old_news(tally, (old @heard).get(address)) {
-    @owed == old @owed and @layout == old @layout and @open_change == old @open_change
-  }
-
-  // Each new underflow earns one rejoin, down to the last bucket. Those that were owed already
-  // stay owed, unless the open rejoin's taker has overflowed.
-  claim @rejoins + @owed.rejoins - old @rejoins
-    == if report is some((address, tally)) {
-      min(rejoins_due(old self, address, tally), @splits + @owed.splits - old @rejoins)
-    } else {
-      old @owed.rejoins
-    }
-
-  // What's owed begins once no other change is open, and nothing else ever does.
-  spec is_free =
-    (old @open_change) is none or (message is :done(done, _) and (old @open_change) == done)
-  claim @splits + @rejoins
-    == old @splits + old @rejoins + if is_free and @open_change is not none { 1 } else { 0 }
-  claim if is_free and @layout == old @layout { @open_change is none }
-
-  // The archive never shrinks while an overflow is waiting for its split.
-  claim if @rejoins != old @rejoins { @splits == @heard.values().sum(tally => tally.overflows) }
-
-  // It hears each report. By the end of a change, it has heard what that did to the taker.
-  claim match message {
-    :report(address, tally) => is_old_news(tally, @heard.get(address))
-    :done(change, tally) =>
-      old @open_change != change or is_old_news(tally, @heard.get(change.taker()))
-  }
-
-  // It remembers the highest totals that each server has reported, and no more.
-  claim every server: Address {
-    if report is some((address, tally)) and address == server {
-      @heard.get(server) == highest(tally, (old @heard).get(server) else Tally {})
-    } else {
-      @heard.get(server) == (old @heard).get(server)
-    }
-  }
-
-  // The layout moves by one step of the rotation at a time, and only once the last step is done.
-  claim @layout == old @layout
-    or (@open_change is some(change)
-      and is_step(change, old @layout, @layout)
-      and change.before() == old @layout
-      and is_free)
-
-  claim @splits >= old @splits and @rejoins >= old @rejoins
-
-  // A change stays open until its own `done` comes.
-  claim is_free or @open_change == old @open_change
-  claim @layout != old @layout or @open_change is none or @open_change == old @open_change
-
-  // The only order that it sends is for a step that it has just taken.
-  claim every sent in result {
-    if sent is :to_server(address, :order(change)) {
-      @layout != old @layout and @open_change == change and address == change.giver()
-    }
-  }
-
-  // It sends that order at once. Its only other message acknowledges the report that it was given.
-  claim if @layout != old @layout { result.last() is some(:to_server(_, :order(_))) }
-  claim if message is :report(address, tally) {
-    result.first() is some(:to_server(server, :noted(noted)))
-      and server == address
-      and noted == tally
-  }
-
-  claim result.size
-    == (if message is :report(_, _) { 1 } else { 0 }) + if @layout != old @layout { 1 } else { 0 }
-
+  // The type's claims don't hold between these jobs, so the helpers take fields and not `self`.
   if @report_in(message) is some((address, tally)) {
-    is_rejoining = @open_change is some(open) and open.kind == :rejoin and open.taker() == address
-    edit heard = @heard.get_or_insert(address, Tally {})
-    overflows = max(tally.overflows - heard.overflows, 0)
-    underflows = max(tally.underflows - heard.underflows, 0)
-    heard.overflows += overflows
-    heard.underflows += underflows
+    newly_heard = hear(edit @heard, address, tally)
+    if newly_heard.overflows > 0 and is_taking_rejoin(@open_change, address) {
+      @owed.drop_rejoins()
+    }
 
-    // This rejoin will be undone, and each that's owed would only make it again. One is kept, in
-    // case the records have been deleted since.
-    if is_rejoining and overflows > 0 { @owed.rejoins = min(@owed.rejoins, 1) }
-
-    @owed.splits += overflows
-    most_rejoins = @layout.bucket_count() + @owed.splits - 1  // Bucket 0 has nothing to rejoin.
-    @owed.rejoins = min(@owed.rejoins + underflows, most_rejoins)
+    @owed.earn(newly_heard, @layout)
   }
 
   var sent = List<Message>()
@@ -134,32 +66,14 @@ pub fn Coordinator.receive(edit self, message: ToCoordinator) -> List<Message> {
     :done(change, _) => if @open_change == change { @open_change = none }
   }
 
-  if @open_change is none and @owed != Owed {} {
-    number = @splits + @rejoins + 1
-    if @owed.splits > 0 {
-      @open_change = Change { number, kind: :split, smaller: @layout }
-      @layout = @layout.grown()
-      @owed.splits -= 1
-      @splits += 1
-    } else {
-      @layout = @layout.shrunk()
-      @open_change = Change { number, kind: :rejoin, smaller: @layout }
-      @owed.rejoins -= 1
-      @rejoins += 1
-    }
-
-    if @open_change is some(change) { sent.push(order_for(change)) }
+  if @open_change is none and @owed.take_next() is some(kind) {
+    if kind == :split { @splits += 1 } else { @rejoins += 1 }
+    change = step_rotation(edit @layout, kind, number: @splits + @rejoins)
+    @open_change = change
+    sent.push(order_for(change))
   }
 
   sent
-}
-
-// The open change's `done` stands for a report from its taker.
-fn Coordinator.report_in(self, message: ToCoordinator) -> (Address, Tally)? {
-  match message {
-    :report(address, tally) => (address, tally)
-    :done(change, tally) => if @open_change == change { (change.taker(), tally) } else { none }
-  }
 }
 
 pub fn Coordinator.is_waiting(self) -> Bool { @open_change is not none }
@@ -174,35 +88,56 @@ pub fn Coordinator.retry(self) -> List<Message> {
   if @open_change is some(change) { [order_for(change)] } else { [] }
 }
 
-fn order_for(change: Change) -> Message { :to_server(change.giver(), :order(change)) }
-
-spec fn is_old_news(tally: Tally, heard: Tally?) -> Bool {
-  heard is some(most) and tally.overflows <= most.overflows and tally.underflows <= most.underflows
-}
-
-// How many rejoins are due after a report, if there are buckets enough.
-spec fn rejoins_due(before: Coordinator, address: Address, tally: Tally) -> Int {
-  heard = before.heard.get(address) else Tally {}
-  has_folded_too_far = tally.overflows > heard.overflows
-    and before.open_change is some(open)
-    and open.kind == :rejoin
-    and address == before.layout.next
-  still_owed = if has_folded_too_far { min(before.owed.rejoins, 1) } else { before.owed.rejoins }
-  still_owed + highest(tally, heard).underflows - heard.underflows
-}
-
-spec fn highest(a: Tally, b: Tally) -> Tally {
-  Tally { overflows: max(a.overflows, b.overflows), underflows: max(a.underflows, b.underflows) }
-}
-
-// Only the next bucket in the rotation splits, and only the newest bucket rejoins.
-spec fn is_step(change: Change, before: Layout, after: Layout) -> Bool {
-  match change.kind {
-    :split => change.smaller == before
-      and after.bucket_count() == before.bucket_count() + 1
-      and change.giver() == before.next
-    :rejoin => change.smaller == after
-      and after.bucket_count() == before.bucket_count() - 1
-      and change.giver() == before.bucket_count() - 1
+// The open change's `done` stands for a report from its taker.
+fn Coordinator.report_in(self, message: ToCoordinator) -> (Address, Tally)? {
+  match message {
+    :report(address, tally) => (address, tally)
+    :done(change, tally) => if @open_change == change { (change.taker(), tally) } else { none }
   }
 }
+
+// Raises a server's totals to those of its report, and returns how much each rose.
+fn hear(edit heard: Map<Address, Tally>, address: Address, tally: Tally) -> Tally {
+  edit totals = heard.get_or_insert(address, Tally {})
+  overflows = max(tally.overflows - totals.overflows, 0)
+  underflows = max(tally.underflows - totals.underflows, 0)
+  totals.overflows += overflows
+  totals.underflows += underflows
+  Tally { overflows, underflows }
+}
+
+fn is_taking_rejoin(open_change: Change?, address: Address) -> Bool {
+  open_change is some(open) and open.kind == :rejoin and open.taker() == address
+}
+
+// A rejoin that overflows will be undone, and each that's owed would only make it again. One is
+// kept, in case the records have been deleted since.
+fn Owed.drop_rejoins(edit self) { @rejoins = min(@rejoins, 1) }
+
+fn Owed.earn(edit self, newly_heard: Tally, layout: Layout) {
+  @splits += newly_heard.overflows
+  most_rejoins = layout.bucket_count() + @splits - 1  // Bucket 0 has nothing to rejoin.
+  @rejoins = min(@rejoins + newly_heard.underflows, most_rejoins)
+}
+
+// Splits go first.
+fn Owed.take_next(edit self) -> ChangeKind? {
+  if @splits > 0 {
+    @splits -= 1
+    :split
+  } else if @rejoins > 0 {
+    @rejoins -= 1
+    :rejoin
+  } else {
+    none
+  }
+}
+
+// Moves the layout by one bucket, and returns the change that will bring the servers into line.
+fn step_rotation(edit layout: Layout, kind: ChangeKind, number: Int) -> Change {
+  smaller = if kind == :split { layout } else { layout.shrunk() }
+  layout = if kind == :split { smaller.grown() } else { smaller }
+  Change { number, kind, smaller }
+}
+
+fn order_for(change: Change) -> Message { :to_server(change.giver(), :order(change)) }
