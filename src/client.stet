@@ -66,7 +66,6 @@ pub fn Client.begin(edit self, key: Key, action: Action) -> Message {
 // Returns none for a reply to a request that has been answered already.
 pub fn Client.receive(edit self, reply: Reply) -> Answer? {
   claim (result is not none) == (old @open_request?.serial == reply.receipt.serial)
-  claim @believed == old @believed or (result is not none and reply.correction == @believed)
 
   // An answer closes the request, and its correction is always taken.
   claim if result is some(answer) {

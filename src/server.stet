@@ -78,19 +78,6 @@ pub fn Server.receive(edit self, message: ToServer) -> List<Message> {
   claim @noted
     == if message is :noted(noted) and noted == @gauge.tally { noted } else { old @noted }
 
-  // An order or a parcel that comes again, however late, moves no records.
-  claim if message is :order(change) | :parcel(change, _) and change.number <= old @last_change {
-    identical(self, old self)
-  }
-
-  claim if message is :order(change) | :parcel(change, _) { @last_change >= change.number }
-  claim @last_change >= old @last_change
-
-  // Records that were given up are only dropped when this change's taker says that it has them.
-  claim if old @parcel is not none and not identical(@parcel, old @parcel) {
-    message is :received(change, _) and change.number == old @last_change
-  }
-
   // A request that it holds stays held for as long as it has the parcel.
   claim if @parcel is not none and message is not :request(_, _) {
     @memory.held == old @memory.held

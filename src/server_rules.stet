@@ -107,7 +107,7 @@ pub spec fn match_in(bucket: Bucket, filter: Filter, key: Key) -> Text? {
 }
 
 // A new order makes the parcel: the readdressed records for a split, or all of them for a rejoin.
-// Until the taker has that very parcel, each copy of the order sends it again.
+// A copy of the order changes nothing, and sends that very parcel again until the taker has it.
 spec fn handles_order(before: Server, change: Change, after: Server, sent: [Message]) -> Bool {
   is_new = change.number > before.last_change
   if not (if is_new { has_given(before, change, after) } else { identical(after, before) }) {
@@ -129,6 +129,7 @@ spec fn handles_order(before: Server, change: Change, after: Server, sent: [Mess
 
 spec fn has_given(before: Server, change: Change, after: Server) -> Bool {
   after.last_change == change.number
+    and before.parcel is none
     and before.bucket is some(whole)
     and after.parcel is some(parcel)
     and match change.kind {
@@ -137,7 +138,7 @@ spec fn has_given(before: Server, change: Change, after: Server) -> Bool {
     }
 }
 
-// The taker keeps all of a new parcel, and acknowledges every copy.
+// The taker keeps all of a new parcel, and acknowledges every copy. A copy changes nothing.
 spec fn handles_parcel(
   before: Server,
   change: Change,
@@ -158,6 +159,7 @@ spec fn handles_parcel(
 
 spec fn has_taken(before: Server, change: Change, parcel: Bucket, after: Server) -> Bool {
   after.last_change == change.number
+    and before.parcel is none
     and after.parcel is none
     and after.bucket is some(whole)
     and match change.kind {
@@ -167,6 +169,7 @@ spec fn has_taken(before: Server, change: Change, parcel: Bucket, after: Server)
 }
 
 // Once the taker has the parcel, the giver drops it, says so, and forwards each request it held.
+// No other message drops or replaces a parcel.
 spec fn handles_received(
   before: Server,
   change: Change,
