@@ -2,7 +2,7 @@
 import json
 import unicode
 import ./bucket { Bucket, Request }
-import ./client { Answer, Listing }
+import ./client { Answer, Client, Listing }
 import ./cluster { Cluster }
 import ./filter { Filter }
 import ./gauge { Tally }
@@ -178,9 +178,7 @@ pub fn state(cluster: Cluster) -> Text {
   }
 
   var clients: List<List<Text>> = [["client", "believes", "which is"]]
-  var oldest_first = List.filled_by(cluster.clients.size, at => at)
-  oldest_first.sort_by(at => cluster.clients.value_at(at).last_serial.session)
-  for at in oldest_first {
+  for at in oldest_first(cluster.clients) {
     client = cluster.clients.value_at(at)
     clients.push([client.name, numbers(client.believed), staleness(client.believed, layout)])
   }
@@ -189,6 +187,13 @@ pub fn state(cluster: Cluster) -> Text {
   var text = "{size} {numbers(layout)}\n\n" + unicode.format_table(buckets, [:left, :right])
   if not cluster.clients.is_empty() { text += "\n" + unicode.format_table(clients, []) }
   text
+}
+
+// Returns the clients' positions in the map, since sorting the clients themselves would copy each.
+fn oldest_first(clients: Map<Text, Client>) -> List<Int> {
+  var positions = List.filled_by(clients.size, at => at)
+  positions.sort_by(at => clients.value_at(at).last_serial.session)
+  positions
 }
 
 fn bucket_row(bucket: Bucket, layout: Layout) -> List<Text> {

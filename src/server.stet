@@ -9,6 +9,7 @@ import ./layout { Address, Place }
 import ./message { Change, Matches, Message, Reply, Route, Search, ToServer }
 import ./routing { known_after }
 
+// A server saves all of this but `held` before it sends each step's messages.
 pub type Server {
   pub readonly address: Address,
   // A spare has none.
@@ -20,23 +21,17 @@ pub type Server {
   // What came with the acknowledgement of its latest parcel. Each copy of `done` passes it on.
   pub readonly takers_tally: Tally = Tally {},
   pub readonly gauge: Gauge,
-  // The totals that the coordinator is known to have heard. It saves them too.
+  // The totals that the coordinator is known to have heard. The server saves them so that a restart
+  // doesn't make it report them again.
   pub readonly noted: Tally = Tally {},
-  memory: Memory = Memory {},
+  // Requests that wait for the parcel to arrive, since forwarding them would send them in circles.
+  held: List<(Request, Route)> = [],
 }
   // No overflow goes uncounted.
   claim size_of(@bucket) <= @gauge.room
 
   // It only holds a request while it has a parcel, and never one that it could serve.
-  claim every (request, _) in @memory.held {
-    @parcel is not none and not owns(@bucket, request.key)
-  }
-
-// What a restart loses. The rest of a Server is saved before each step's messages are sent.
-type Memory {
-  // Requests that wait for the parcel to arrive, since forwarding them would send them in circles.
-  held: List<(Request, Route)> = [],
-}
+  claim every (request, _) in @held { @parcel is not none and not owns(@bucket, request.key) }
 
 // Server 0 starts with the only bucket, and the others start as spares.
 pub fn Server.new(address: Address, capacity: Capacity) -> Server {
@@ -45,9 +40,9 @@ pub fn Server.new(address: Address, capacity: Capacity) -> Server {
 }
 
 pub fn Server.restart(edit self) {
-  claim identical(self, Server { ..old self, memory: Memory {} })
+  claim identical(self, Server { ..old self, held: [] })
 
-  @memory = Memory {}
+  @held = []
 }
 
 pub fn Server.receive(edit self, message: ToServer) -> List<Message> {
@@ -79,9 +74,7 @@ pub fn Server.receive(edit self, message: ToServer) -> List<Message> {
     == if message is :noted(noted) and noted == @gauge.tally { noted } else { old @noted }
 
   // A request that it holds stays held for as long as it has the parcel.
-  claim if @parcel is not none and message is not :request(_, _) {
-    @memory.held == old @memory.held
-  }
+  claim if @parcel is not none and message is not :request(_, _) { @held == old @held }
 
   tally = @gauge.tally
   var sent = match message {
@@ -138,7 +131,7 @@ fn Server.serve_or_forward(edit self, request: Request, route: Route) -> List<Me
   }
 
   if @parcel is not none {
-    @memory.held.push((request, route))
+    @held.push((request, route))
     return []
   }
 
@@ -213,9 +206,7 @@ fn Server.finish(edit self, change: Change, takers_tally: Tally) -> List<Message
   @takers_tally = takers_tally
 
   var sent: List<Message> = [:to_coordinator(:done(change, @takers_tally))]
-  for (request, route) in replace(edit @memory.held, []) {
-    sent.append(@serve_or_forward(request, route))
-  }
+  for (request, route) in replace(edit @held, []) { sent.append(@serve_or_forward(request, route)) }
 
   sent
 }

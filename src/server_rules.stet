@@ -36,7 +36,7 @@ spec fn handles_request(
     return before.bucket is some(bucket)
       and after.bucket is some(served)
       and is_served(bucket, request, served)
-      and after.memory.held == before.memory.held
+      and after.held == before.held
       and served.receipts.get(request.client)?.value is some(receipt)
       and if receipt.serial > request.serial {
         sent.is_empty()
@@ -47,7 +47,7 @@ spec fn handles_request(
 
   identical(after.bucket, before.bucket)
     and if before.parcel is not none {
-      sent.is_empty() and after.memory.held == before.memory.held + [(request, route)]
+      sent.is_empty() and after.held == before.held + [(request, route)]
     } else {
       sent is [forward] and is_forward(forward, before, request, route)
     }
@@ -179,7 +179,7 @@ spec fn handles_received(
 ) -> Bool {
   if change.number != before.last_change { return identical(after, before) and sent.is_empty() }
 
-  held = before.memory.held
+  held = before.held
   after.parcel is none
     and after.last_change == before.last_change
     and identical(after.bucket, before.bucket)
