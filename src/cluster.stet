@@ -144,6 +144,9 @@ pub fn Cluster.deliver(edit self, message: Message) -> Reaction {
       spec ready = self
       outcome = reaction.of_server(edit @servers[address], body)
       spec sent = outcome.sent
+
+      // The prover can do without this step, but takes over twice as long.
+      proof a_server_keeps_step(ready, address, body, without_report(sent), @servers[address])
       prove is_server_step(ready, address, body, without_report(sent), self)
       prove every key: Key { keeps_record(ready, message, self, key) } by {
         a_server_keeps_each_record(ready, address, body, without_report(sent), self, key)

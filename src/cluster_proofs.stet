@@ -41,6 +41,25 @@ proof fn every_key_has_a_keeper(cluster: Cluster, key: Key) {
   }
 }
 
+proof fn a_server_keeps_step(
+  before: Cluster,
+  address: Address,
+  body: ToServer,
+  sent: [Message],
+  after: Server,
+) {
+  require address < before.servers.size and before.admits(:to_server(address, body))
+  require handles(before.servers[address], body, after, sent)
+
+  spec saved = Holding {
+    bucket: after.bucket,
+    parcel: after.parcel,
+    last_change: after.last_change,
+  }
+
+  claim keeps_step(before.coordinator, address, saved)
+}
+
 // Only the server at this address differs, and it has handled an admitted message.
 spec fn is_server_step(
   before: Cluster,
