@@ -7,6 +7,63 @@ const tour_output: [u8] = embed "../examples/tour.out"
 
 fn with_tool(scene: fn()) { scenarios.run(main, autostart: false, files: [], scene) }
 
+fn expect_output(arguments: Str, input: Str, stdout: Str) {
+  with_tool(() => {
+    expect run_command(arguments, input: input) == CommandResult { stdout }
+  })
+}
+
+fn expect_mistake(input: Str, message: Str) {
+  refusal = CommandResult { exit_code: 2, stderr: "linhash: {message}\n" }
+  with_tool(() => { expect run_command("", input: input) == refusal })
+}
+
+// What a run ends by showing. It's spelled out here, and shares nothing with display.stet.
+data FinalState {
+  buckets: Text,
+  // The rows of the table of beliefs.
+  clients: List<Text> = ["a       (level 0, next 0)  up to date"],
+  // There have to be as many overflows.
+  splits: Int = 0,
+  underflows: Int = 0,
+  rejoins: Int = 0,
+  messages: Int,
+  lost: Int = 0,
+  repeated: Int = 0,
+  restarts: Int = 0,
+}
+
+fn FinalState.alone(self) -> Text {
+  var text = "\n{@buckets}\n\n"
+  if not @clients.is_empty() {
+    text += "client  believes           which is\n{@clients.join("\n")}\n\n"
+  }
+
+  text += "overflows {@splits}, splits {@splits}, underflows {@underflows}, rejoins {@rejoins}\n"
+  text + "messages {@messages}, lost {@lost}, repeated {@repeated}, restarts {@restarts}\n"
+}
+
+fn FinalState.after(self, news: Str) -> Text { "{news}\n{@alone()}" }
+
+fn one_bucket(count: Str, records: Str) -> Text {
+  """
+    {count} in 1 bucket (level 0, next 0)
+
+    bucket    hash ends in  records
+    0 (next)      anything  {records}
+    """
+}
+
+fn two_buckets(count: Str, even: Str, odd: Str) -> Text {
+  """
+    {count} in 2 buckets (level 1, next 0)
+
+    bucket    hash ends in  records
+    0 (next)             0  {even}
+    1                    1  {odd}
+    """
+}
+
 test "the tour shows its paths, corrections, buckets and beliefs" with scenarios {
   with_tool(() => {
     expect run_command("--capacity 2", input: tour.utf8_lossy())
@@ -23,18 +80,8 @@ test "a new bucket has room for all that it was given" with scenarios {
 }
 
 test "an empty script shows the one empty bucket" with scenarios {
-  stdout = """
-
-    0 records in 1 bucket (level 0, next 0)
-
-    bucket    hash ends in  records
-    0 (next)      anything  -
-
-    overflows 0, splits 0, underflows 0, rejoins 0
-    messages 0, lost 0, repeated 0, restarts 0
-
-    """
-  with_tool(() => { expect run_command("") == CommandResult { stdout } })
+  state = FinalState { buckets: one_bucket("0 records", "-"), clients: [], messages: 0 }
+  expect_output("", input: "", state.alone())
 }
 
 test "--trace adds the messages, and --quiet leaves only the state" with scenarios {
@@ -149,33 +196,10 @@ test "the key (lost) doesn't pass for the mark of a lost message" with scenarios
   })
 }
 
-// What --quiet shows when client a has left all its records in the first bucket.
-fn one_bucket_shown(count: Str, records: Str, traffic: Str) -> CommandResult {
-  stdout = """
-
-    {count} in 1 bucket (level 0, next 0)
-
-    bucket    hash ends in  records
-    0 (next)      anything  {records}
-
-    client  believes           which is
-    a       (level 0, next 0)  up to date
-
-    overflows 0, splits 0, underflows 0, rejoins 0
-    {traffic}
-
-    """
-  CommandResult { stdout }
-}
-
 test "a carriage return ends a line" with scenarios {
-  stderr = "linhash: line 3: expected get CLIENT KEY\n"
-  with_tool(() => {
-    expect run_command("--quiet", input: "# header\rput a 1 x\rput a 2 y\r\nget a 1\r")
-      == one_bucket_shown("2 records", `1="x" 2="y"`, "messages 6, lost 0, repeated 0, restarts 0")
-    expect run_command("", input: "put a 1 x\r\n\rget a\r")
-      == CommandResult { exit_code: 2, stderr }
-  })
+  state = FinalState { buckets: one_bucket("2 records", `1="x" 2="y"`), messages: 6 }
+  expect_output("--quiet", "# header\rput a 1 x\rput a 2 y\r\nget a 1\r", state.alone())
+  expect_mistake("put a 1 x\r\n\rget a\r", "line 3: expected get CLIENT KEY")
 }
 
 table Ending      | written: Str {
@@ -215,58 +239,41 @@ test "a script does the same, and names the same line for a mistake, however its
 
 test "a comment after a command is refused, before any other mistake" with scenarios {
   message = "a comment has to be alone on its line"
-  with_tool(() => {
-    expect run_command("", input: "put ann inv1 paid\nscan ann # everything\n")
-      == CommandResult { exit_code: 2, stderr: "linhash: line 2: {message}\n" }
-    expect run_command("", input: "get ann; put ann inv1 paid # by cheque\n")
-      == CommandResult { exit_code: 2, stderr: "linhash: line 1: {message}\n" }
-  })
+  expect_mistake("put ann inv1 paid\nscan ann # everything\n", "line 2: {message}")
+  expect_mistake("get ann; put ann inv1 paid # by cheque\n", "line 1: {message}")
 }
 
 test "a # in a longer word is data" with scenarios {
   input = "  # a note; # and more\nput a #1 we are #1; put a 2 C#\nscan a #*\n"
-  listing = "a scan #*: found 1 record\n  #1=\"we are #1\"\n"
-  state = one_bucket_shown(
-    "2 records",
-    `2="C#" #1="we are #1"`,
-    "messages 6, lost 0, repeated 0, restarts 0",
-  )
-  with_tool(() => {
-    expect run_command("--quiet", input: input) == CommandResult { stdout: listing + state.stdout }
-  })
+  state = FinalState { buckets: one_bucket("2 records", `2="C#" #1="we are #1"`), messages: 6 }
+  expect_output("--quiet", input, state.after("a scan #*: found 1 record\n  #1=\"we are #1\""))
 }
 
 test "a range keeps its leading zeros" with scenarios {
-  with_tool(() => {
-    expect run_command("--quiet", input: "put a inv\{008..010} paid\n") == one_bucket_shown(
-      "3 records",
-      `inv008="paid" inv009="paid" inv010="paid"`,
-      "messages 6, lost 0, repeated 0, restarts 0",
-    )
-    expect run_command("--quiet", input: "put a k\{9..010}x v\nput a n\{00..1} w\n")
-      == one_bucket_shown(
-        "4 records",
-        `n00="w" n01="w" k009x="v" k010x="v"`,
-        "messages 8, lost 0, repeated 0, restarts 0",
-      )
-  })
+  invoices = FinalState {
+    buckets: one_bucket("3 records", `inv008="paid" inv009="paid" inv010="paid"`),
+    messages: 6,
+  }
+
+  expect_output("--quiet", "put a inv\{008..010} paid\n", invoices.alone())
+
+  uneven = FinalState {
+    buckets: one_bucket("4 records", `n00="w" n01="w" k009x="v" k010x="v"`),
+    messages: 8,
+  }
+
+  expect_output("--quiet", "put a k\{9..010}x v\nput a n\{00..1} w\n", uneven.alone())
 }
 
 test "a padded range leaves the unpadded key's record alone" with scenarios {
   deleting = "put a inv8 old\nput a inv008 new\nput a z 1\ndelete a inv\{008..008}\n"
+  after_delete = FinalState { buckets: one_bucket("2 records", `z="1" inv8="old"`), messages: 8 }
+  expect_output("--quiet", deleting, after_delete.alone())
+
   putting = "put a \{0..10} x\nput a \{007..007} y\n"
-  with_tool(() => {
-    expect run_command("--quiet", input: deleting) == one_bucket_shown(
-      "2 records",
-      `z="1" inv8="old"`,
-      "messages 8, lost 0, repeated 0, restarts 0",
-    )
-    expect run_command("--quiet --capacity 16", input: putting) == one_bucket_shown(
-      "12 records",
-      `0="x" 1="x" 2="x" 3="x" 4="x" 5="x" 6="x" 7="x" 8="x" 9="x" 10="x" 007="y"`,
-      "messages 24, lost 0, repeated 0, restarts 0",
-    )
-  })
+  records = `0="x" 1="x" 2="x" 3="x" 4="x" 5="x" 6="x" 7="x" 8="x" 9="x" 10="x" 007="y"`
+  after_put = FinalState { buckets: one_bucket("12 records", records), messages: 24 }
+  expect_output("--quiet --capacity 16", putting, after_put.alone())
 }
 
 type Verb = put | get | delete
@@ -304,13 +311,8 @@ test "a range from one key to another does just what the keys do when they're wr
 
 test "a value keeps the spaces and tabs between its words" with scenarios {
   input = "put a n   two   spaces  ; put a t left\tright\t\n"
-  with_tool(() => {
-    expect run_command("--quiet", input: input) == one_bucket_shown(
-      "2 records",
-      `n="two   spaces" t="left\tright"`,
-      "messages 4, lost 0, repeated 0, restarts 0",
-    )
-  })
+  buckets = one_bucket("2 records", `n="two   spaces" t="left\tright"`)
+  expect_output("--quiet", input, FinalState { buckets, messages: 4 }.alone())
 }
 
 table Gap | written: Str {
@@ -348,12 +350,10 @@ test "a get finds a value exactly as its put wrote it" (
 }
 
 test "the totals count a message to a node that's down as lost" with scenarios {
-  with_tool(() => {
-    expect run_command("--quiet", input: "restart server 0; put a 1 x\n")
-      == one_bucket_shown("1 record", `1="x"`, "messages 3, lost 1, repeated 0, restarts 1")
-    expect run_command("--quiet", input: "put a 1 x; restart client a\n")
-      == one_bucket_shown("1 record", `1="x"`, "messages 4, lost 1, repeated 0, restarts 1")
-  })
+  (input, messages) =
+    each(("restart server 0; put a 1 x\n", 3), ("put a 1 x; restart client a\n", 4))
+  state = FinalState { buckets: one_bucket("1 record", `1="x"`), messages, lost: 1, restarts: 1 }
+  expect_output("--quiet", input, state.alone())
 }
 
 type Chance = Int where 0 <= it <= 30
@@ -380,34 +380,21 @@ test "the totals count what --trace marks as lost, whatever fails and whatever i
 
 test "a scan takes its turn among its client's commands" with scenarios {
   input = "scan a; put a 1 x; scan a; put a 1 y; scan a\n"
-  stdout = """
+  news = """
     a scan: found 0 records
     a scan: found 1 record
       1="x"
     a scan: found 1 record
       1="y"
-
-    1 record in 1 bucket (level 0, next 0)
-
-    bucket    hash ends in  records
-    0 (next)      anything  1="y"
-
-    client  believes           which is
-    a       (level 0, next 0)  up to date
-
-    overflows 0, splits 0, underflows 0, rejoins 0
-    messages 10, lost 0, repeated 0, restarts 0
-
     """
-  with_tool(() => {
-    expect run_command("--quiet", input: input) == CommandResult { stdout }
-  })
+  state = FinalState { buckets: one_bucket("1 record", `1="y"`), messages: 10 }
+  expect_output("--quiet", input, state.after(news))
 }
 
 test "a scan lists every bucket's records in order, and brings its client up to date"
     with scenarios {
   input = "put ann \{1..13} old\nscan bob\nscan ann 1*\nget bob 6\n"
-  stdout = """
+  news = """
     bob scan: found 13 records, corrected from (level 0, next 0) to (level 2, next 3)
       1="old"
       2="old"
@@ -428,7 +415,8 @@ test "a scan lists every bucket's records in order, and brings its client up to 
       11="old"
       12="old"
       13="old"
-
+    """
+  buckets = """
     13 records in 7 buckets (level 2, next 3)
 
     bucket    hash ends in  records
@@ -439,18 +427,15 @@ test "a scan lists every bucket's records in order, and brings its client up to 
     4                  100  4="old" 12="old"
     5                  101  5="old" 13="old"
     6                  110  6="old"
-
-    client  believes           which is
-    ann     (level 2, next 3)  up to date
-    bob     (level 2, next 3)  up to date
-
-    overflows 6, splits 6, underflows 0, rejoins 0
-    messages 95, lost 0, repeated 0, restarts 0
-
     """
-  with_tool(() => {
-    expect run_command("--quiet --capacity 2", input: input) == CommandResult { stdout }
-  })
+  state = FinalState {
+    buckets,
+    clients: ["ann     (level 2, next 3)  up to date", "bob     (level 2, next 3)  up to date"],
+    splits: 6,
+    messages: 95,
+  }
+
+  expect_output("--quiet --capacity 2", input, state.after(news))
 }
 
 test "a scan's patterns match whole keys and whole values" with scenarios {
@@ -468,7 +453,7 @@ test "a scan's patterns match whole keys and whole values" with scenarios {
     scan bob inv1
     scan bob inv?
     """
-  stdout = """
+  news = """
     bob scan inv* "un*": found 2 records, corrected from (level 0, next 0) to (level 1, next 1)
       inv9="unpaid"
       inv10="unsent"
@@ -483,36 +468,38 @@ test "a scan's patterns match whole keys and whole values" with scenarios {
       inv="paid  late"
     bob scan inv1: found 0 records
     bob scan inv?: found 0 records
-
+    """
+  buckets = """
     6 records in 3 buckets (level 1, next 1)
 
     bucket    hash ends in  records
     0                   00  inv="paid  late" inv9="unpaid" inv10="unsent" oldinv1="unpaid"
     1 (next)             1  Inv12="unpaid"
     2                   10  inv11="paid"
-
-    client  believes           which is
-    ann     (level 1, next 0)  1 bucket too few
-    bob     (level 1, next 1)  up to date
-
-    overflows 2, splits 2, underflows 0, rejoins 0
-    messages 61, lost 0, repeated 0, restarts 0
-
     """
-  with_tool(() => {
-    expect run_command("--quiet --capacity 2", input: input) == CommandResult { stdout }
-  })
+  state = FinalState {
+    buckets,
+    clients: [
+      "ann     (level 1, next 0)  1 bucket too few",
+      "bob     (level 1, next 1)  up to date",
+    ],
+    splits: 2,
+    messages: 61,
+  }
+
+  expect_output("--quiet --capacity 2", input, state.after(news))
 }
 
 test "a scan finds the records of buckets that have rejoined" with scenarios {
   input = "put ann \{1..13} old\ndelete ann \{5..13}\nscan cat\nget cat 4\n"
-  stdout = """
+  news = """
     cat scan: found 4 records, corrected from (level 0, next 0) to (level 2, next 1)
       1="old"
       2="old"
       3="old"
       4="old"
-
+    """
+  buckets = """
     4 records in 5 buckets (level 2, next 1)
 
     bucket    hash ends in  records
@@ -521,228 +508,165 @@ test "a scan finds the records of buckets that have rejoined" with scenarios {
     2                   10  2="old"
     3                   11  3="old"
     4                  100  4="old"
-
-    client  believes           which is
-    ann     (level 2, next 1)  up to date
-    cat     (level 2, next 1)  up to date
-
-    overflows 6, splits 6, underflows 2, rejoins 2
-    messages 110, lost 0, repeated 0, restarts 0
-
     """
-  with_tool(() => {
-    expect run_command("--quiet --capacity 2", input: input) == CommandResult { stdout }
-  })
+  state = FinalState {
+    buckets,
+    clients: ["ann     (level 2, next 1)  up to date", "cat     (level 2, next 1)  up to date"],
+    splits: 6,
+    underflows: 2,
+    rejoins: 2,
+    messages: 110,
+  }
+
+  expect_output("--quiet --capacity 2", input, state.after(news))
 }
 
 test "a scan asks again for just the bucket whose server was down" with scenarios {
   input = "put a 1 x\nput a 2 y\nput a 3 z\nget a 1\nrestart server 1; scan a\n"
-  stdout = """
+  news = """
     a scan: found 3 records
       1="x"
       2="y"
       3="z"
-
-    3 records in 2 buckets (level 1, next 0)
-
-    bucket    hash ends in  records
-    0 (next)             0  2="y"
-    1                    1  1="x" 3="z"
-
-    client  believes           which is
-    a       (level 1, next 0)  up to date
-
-    overflows 1, splits 1, underflows 0, rejoins 0
-    messages 20, lost 1, repeated 0, restarts 1
-
     """
-  with_tool(() => {
-    expect run_command("--quiet --capacity 2", input: input) == CommandResult { stdout }
-  })
+  state = FinalState {
+    buckets: two_buckets("3 records", `2="y"`, `1="x" 3="z"`),
+    clients: ["a       (level 1, next 0)  up to date"],
+    splits: 1,
+    messages: 20,
+    lost: 1,
+    restarts: 1,
+  }
+
+  expect_output("--quiet --capacity 2", input, state.after(news))
 }
 
 test "a scan waits for its client's restart, and needs no coordinator" with scenarios {
   input =
     "put a 1 x\nput a 2 y\nput a 3 z\nget a 1\nrestart client a; restart coordinator; scan a\n"
-  stdout = """
+  news = """
     a scan: found 3 records, corrected from (level 0, next 0) to (level 1, next 0)
       1="x"
       2="y"
       3="z"
-
-    3 records in 2 buckets (level 1, next 0)
-
-    bucket    hash ends in  records
-    0 (next)             0  2="y"
-    1                    1  1="x" 3="z"
-
-    client  believes           which is
-    a       (level 1, next 0)  up to date
-
-    overflows 1, splits 1, underflows 0, rejoins 0
-    messages 19, lost 0, repeated 0, restarts 2
-
     """
-  with_tool(() => {
-    expect run_command("--quiet --capacity 2", input: input) == CommandResult { stdout }
-  })
+  state = FinalState {
+    buckets: two_buckets("3 records", `2="y"`, `1="x" 3="z"`),
+    clients: ["a       (level 1, next 0)  up to date"],
+    splits: 1,
+    messages: 19,
+    restarts: 2,
+  }
+
+  expect_output("--quiet --capacity 2", input, state.after(news))
 }
 
 test "listed records never look alike" with scenarios {
   input = "put a k\u{1} one\nput a k\u{2} x\u{7f}y\u{200e}z\nput a (lost) z\nscan a\n"
-  stdout = """
+  news = """
     a scan: found 3 records
       "k\\u0001"="one"
       "k\\u0002"="x\\u007fy\\u200ez"
       "(lost)"="z"
-
-    3 records in 1 bucket (level 0, next 0)
-
-    bucket    hash ends in  records
-    0 (next)      anything  "k\\u0001"="one" "k\\u0002"="x\\u007fy\\u200ez" "(lost)"="z"
-
-    client  believes           which is
-    a       (level 0, next 0)  up to date
-
-    overflows 0, splits 0, underflows 0, rejoins 0
-    messages 8, lost 0, repeated 0, restarts 0
-
     """
-  with_tool(() => {
-    expect run_command("--quiet", input: input) == CommandResult { stdout }
-  })
+  state = FinalState {
+    buckets: one_bucket("3 records", `"k\u0001"="one" "k\u0002"="x\u007fy\u200ez" "(lost)"="z"`),
+    messages: 8,
+  }
+
+  expect_output("--quiet", input, state.after(news))
 }
 
 test "a brace in a scan's KEYS is a mistake" with scenarios {
-  stderr = "linhash: line 2: a scan's KEYS can't have a brace\n"
-  with_tool(() => {
-    expect run_command("", input: "scan a\nscan a page\{1..3}*\n")
-      == CommandResult { exit_code: 2, stderr }
-  })
+  expect_mistake("scan a\nscan a page\{1..3}*\n", "line 2: a scan's KEYS can't have a brace")
 }
 
 test "a retired client leaves the table, and its records stay" with scenarios {
   input = "put ann 1 x\nput bob 2 y\nput cat 3 z\nretire ann\nretire ghost\nscan bob\n"
-  stdout = """
+  news = """
     bob scan: found 3 records
       1="x"
       2="y"
       3="z"
-
-    3 records in 1 bucket (level 0, next 0)
-
-    bucket    hash ends in  records
-    0 (next)      anything  1="x" 2="y" 3="z"
-
-    client  believes           which is
-    bob     (level 0, next 0)  up to date
-    cat     (level 0, next 0)  up to date
-
-    overflows 0, splits 0, underflows 0, rejoins 0
-    messages 8, lost 0, repeated 0, restarts 0
-
     """
-  with_tool(() => {
-    expect run_command("--quiet", input: input) == CommandResult { stdout }
-  })
+  state = FinalState {
+    buckets: one_bucket("3 records", `1="x" 2="y" 3="z"`),
+    clients: ["bob     (level 0, next 0)  up to date", "cat     (level 0, next 0)  up to date"],
+    messages: 8,
+  }
+
+  expect_output("--quiet", input, state.after(news))
 }
 
 test "a client finishes its work before it retires, and an empty table is left out" with scenarios {
   input = "put ann \{1..3} x; retire ann\n"
-  stdout = """
+  state = FinalState {
+    buckets: two_buckets("3 records", `2="x"`, `1="x" 3="x"`),
+    clients: [],
+    splits: 1,
+    messages: 12,
+  }
 
-    3 records in 2 buckets (level 1, next 0)
-
-    bucket    hash ends in  records
-    0 (next)             0  2="x"
-    1                    1  1="x" 3="x"
-
-    overflows 1, splits 1, underflows 0, rejoins 0
-    messages 12, lost 0, repeated 0, restarts 0
-
-    """
-  with_tool(() => {
-    expect run_command("--quiet --capacity 2", input: input) == CommandResult { stdout }
-  })
+  expect_output("--quiet --capacity 2", input, state.alone())
 }
 
 test "a client retires at once, and only once" with scenarios {
   input = "put ann 1 x; retire ann\nretire ann\n"
-  stdout = """
+  news = """
     > put ann 1 x; retire ann
          4  ann put 1 "x": path 0, found nothing
          4  client ann retires
     > retire ann
-
-    1 record in 1 bucket (level 0, next 0)
-
-    bucket    hash ends in  records
-    0 (next)      anything  1="x"
-
-    overflows 0, splits 0, underflows 0, rejoins 0
-    messages 2, lost 0, repeated 0, restarts 0
-
     """
-  with_tool(() => {
-    expect run_command("", input: input) == CommandResult { stdout }
-  })
+  state = FinalState { buckets: one_bucket("1 record", `1="x"`), clients: [], messages: 2 }
+  expect_output("", input, state.after(news))
 }
 
 test "a client that's down retires once it's back" with scenarios {
   input = "put ann 1 x\nrestart client ann; retire ann\n"
-  stdout = """
+  news = """
     > put ann 1 x
          4  ann put 1 "x": path 0, found nothing
     > restart client ann; retire ann
          4  client ann goes down
         34  client ann is back
         34  client ann retires
-
-    1 record in 1 bucket (level 0, next 0)
-
-    bucket    hash ends in  records
-    0 (next)      anything  1="x"
-
-    overflows 0, splits 0, underflows 0, rejoins 0
-    messages 2, lost 0, repeated 0, restarts 1
-
     """
-  with_tool(() => {
-    expect run_command("", input: input) == CommandResult { stdout }
-  })
+  state = FinalState {
+    buckets: one_bucket("1 record", `1="x"`),
+    clients: [],
+    messages: 2,
+    restarts: 1,
+  }
+
+  expect_output("", input, state.after(news))
 }
 
 test "a retired name starts a new client, at the end of the table" with scenarios {
   input = "put ann \{1..3} x\nscan bob 1\nscan cat 2\nretire bob; get bob 2\n"
-  stdout = """
+  news = """
     bob scan 1: found 1 record, corrected from (level 0, next 0) to (level 1, next 0)
       1="x"
     cat scan 2: found 1 record, corrected from (level 0, next 0) to (level 1, next 0)
       2="x"
-
-    3 records in 2 buckets (level 1, next 0)
-
-    bucket    hash ends in  records
-    0 (next)             0  2="x"
-    1                    1  1="x" 3="x"
-
-    client  believes           which is
-    ann     (level 0, next 0)  1 bucket too few
-    cat     (level 1, next 0)  up to date
-    bob     (level 0, next 0)  1 bucket too few
-
-    overflows 1, splits 1, underflows 0, rejoins 0
-    messages 22, lost 0, repeated 0, restarts 0
-
     """
-  with_tool(() => {
-    expect run_command("--quiet --capacity 2", input: input) == CommandResult { stdout }
-  })
+  state = FinalState {
+    buckets: two_buckets("3 records", `2="x"`, `1="x" 3="x"`),
+    clients: [
+      "ann     (level 0, next 0)  1 bucket too few",
+      "cat     (level 1, next 0)  up to date",
+      "bob     (level 0, next 0)  1 bucket too few",
+    ],
+    splits: 1,
+    messages: 22,
+  }
+
+  expect_output("--quiet --capacity 2", input, state.after(news))
 }
 
 test "a new client numbers its requests from 1" with scenarios {
   input = "scan ann\nretire ann\nput ann 1 x\n"
-  stdout = """
+  news = """
     > scan ann
          3      client ann -> server 0: ann's request 1 for bucket 0, scan
          4      server 0 -> client ann: reply 1, found 0 records where the hash ends in anything
@@ -753,42 +677,30 @@ test "a new client numbers its requests from 1" with scenarios {
          9      client ann -> server 0: ann's request 1, put 1 "x"
         12      server 0 -> client ann: reply 1, found nothing
         12  ann put 1 "x": path 0, found nothing
-
-    1 record in 1 bucket (level 0, next 0)
-
-    bucket    hash ends in  records
-    0 (next)      anything  1="x"
-
-    client  believes           which is
-    ann     (level 0, next 0)  up to date
-
-    overflows 0, splits 0, underflows 0, rejoins 0
-    messages 4, lost 0, repeated 0, restarts 0
-
     """
-  with_tool(() => {
-    expect run_command("--trace", input: input) == CommandResult { stdout }
-  })
+  state = FinalState {
+    buckets: one_bucket("1 record", `1="x"`),
+    clients: ["ann     (level 0, next 0)  up to date"],
+    messages: 4,
+  }
+
+  expect_output("--trace", input, state.after(news))
 }
 
 test "retire takes just one name" with scenarios {
-  with_tool(() => {
-    expect run_command("", input: "put ann 1 x\nretire ann bob\n")
-      == CommandResult { exit_code: 2, stderr: "linhash: line 2: expected retire CLIENT\n" }
-  })
+  expect_mistake("put ann 1 x\nretire ann bob\n", "line 2: expected retire CLIENT")
 }
 
 test "the message for an unknown command names every command" with scenarios {
-  stderr = "linhash: line 1: expected put, get, delete, scan, retire, restart or show\n"
-  with_tool(() => {
-    expect run_command("", input: "dismiss ann\n") == CommandResult { exit_code: 2, stderr }
-  })
+  expect_mistake(
+    "dismiss ann\n",
+    "line 1: expected put, get, delete, scan, retire, restart or show",
+  )
 }
 
-test "show has a client that believes in a rejoined bucket, until a spare forwards its request"
-    with scenarios {
+test "a client believes in a rejoined bucket until a spare forwards its request" with scenarios {
   input = "put a 0 x\nput a 1 y\nget b 1\ndelete a 0\nshow\nget b 1\nshow\n"
-  stdout = """
+  news = """
     > put a 0 x
          4  a put 0 "x": path 0, found nothing
     > put a 1 y
@@ -802,10 +714,7 @@ test "show has a client that believes in a rejoined bucket, until a spare forwar
         41  a delete 0: path 0, found "x"
         47  bucket 1 rejoins bucket 0, which gets 1
 
-    1 record in 1 bucket (level 0, next 0)
-
-    bucket    hash ends in  records
-    0 (next)      anything  1="y"
+    {one_bucket("1 record", `1="y"`)}
 
     client  believes           which is
     a       (level 0, next 0)  up to date
@@ -813,28 +722,22 @@ test "show has a client that believes in a rejoined bucket, until a spare forwar
 
     > get b 1
         63  b get 1: path 1 -> 0, found "y", corrected from (level 1, next 0) to (level 0, next 0)
-
-    1 record in 1 bucket (level 0, next 0)
-
-    bucket    hash ends in  records
-    0 (next)      anything  1="y"
-
-    client  believes           which is
-    a       (level 0, next 0)  up to date
-    b       (level 0, next 0)  up to date
-
-    overflows 1, splits 1, underflows 1, rejoins 1
-    messages 24, lost 0, repeated 0, restarts 0
-
     """
-  with_tool(() => {
-    expect run_command("--capacity 1", input: input) == CommandResult { stdout }
-  })
+  state = FinalState {
+    buckets: one_bucket("1 record", `1="y"`),
+    clients: ["a       (level 0, next 0)  up to date", "b       (level 0, next 0)  up to date"],
+    splits: 1,
+    underflows: 1,
+    rejoins: 1,
+    messages: 24,
+  }
+
+  expect_output("--capacity 1", input, state.after(news))
 }
 
 test "a rejoin that overflows is split again" with scenarios {
   input = "put a 0 x\nput a 2 x\nput a 4 x\nput a 6 x\nput a 8 x\nput a 1 x\ndelete a 1\n"
-  stdout = """
+  news = """
     > put a 0 x
          4  a put 0 "x": path 0, found nothing
     > put a 2 x
@@ -857,29 +760,30 @@ test "a rejoin that overflows is split again" with scenarios {
         73  bucket 2 rejoins bucket 0, which gets 2 6
         75  bucket 0 overflows
         88  bucket 0 splits, and new bucket 2 gets 2 6
-
+    """
+  buckets = """
     5 records in 3 buckets (level 1, next 1)
 
     bucket    hash ends in  records
     0                   00  0="x" 4="x" 8="x"
     1 (next)             1  -
     2                   10  2="x" 6="x"
-
-    client  believes           which is
-    a       (level 1, next 1)  up to date
-
-    overflows 3, splits 3, underflows 1, rejoins 1
-    messages 39, lost 0, repeated 0, restarts 0
-
     """
-  with_tool(() => {
-    expect run_command("--capacity 2", input: input) == CommandResult { stdout }
-  })
+  state = FinalState {
+    buckets,
+    clients: ["a       (level 1, next 1)  up to date"],
+    splits: 3,
+    underflows: 1,
+    rejoins: 1,
+    messages: 39,
+  }
+
+  expect_output("--capacity 2", input, state.after(news))
 }
 
 test "--trace shows each message of a split and of a rejoin" with scenarios {
   input = "put a 0 x\nput a 1 y\ndelete a 1\n"
-  stdout = """
+  news = """
     > put a 0 x
          3      client a -> server 0: a's request 1, put 0 "x"
          4      server 0 -> client a: reply 1, found nothing
@@ -909,27 +813,22 @@ test "--trace shows each message of a split and of a rejoin" with scenarios {
         43      server 1 -> server 0: 0 records for change 2 (rejoin)
         44      server 0 -> server 1: received the records for change 2 (rejoin), and has had 1 overflow and 0 underflows
         45      server 1 -> coordinator: done with change 2 (rejoin), whose taker has had 1 overflow and 0 underflows
-
-    1 record in 1 bucket (level 0, next 0)
-
-    bucket    hash ends in  records
-    0 (next)      anything  0="x"
-
-    client  believes           which is
-    a       (level 1, next 0)  1 bucket too many
-
-    overflows 1, splits 1, underflows 1, rejoins 1
-    messages 19, lost 0, repeated 0, restarts 0
-
     """
-  with_tool(() => {
-    expect run_command("--capacity 1 --trace", input: input) == CommandResult { stdout }
-  })
+  state = FinalState {
+    buckets: one_bucket("1 record", `0="x"`),
+    clients: ["a       (level 1, next 0)  1 bucket too many"],
+    splits: 1,
+    underflows: 1,
+    rejoins: 1,
+    messages: 19,
+  }
+
+  expect_output("--capacity 1 --trace", input, state.after(news))
 }
 
 test "a restart takes down a spare or a free name too, but not a node that's down" with scenarios {
   input = "restart client a; restart server 9; restart server 9; get a 1\nrestart client ghost\n"
-  stdout = """
+  news = """
     > restart client a; restart server 9; restart server 9; get a 1
          0  client a goes down
          0  server 9 goes down
@@ -939,27 +838,14 @@ test "a restart takes down a spare or a free name too, but not a node that's dow
     > restart client ghost
         34  client ghost goes down
         64  client ghost is back
-
-    0 records in 1 bucket (level 0, next 0)
-
-    bucket    hash ends in  records
-    0 (next)      anything  -
-
-    client  believes           which is
-    a       (level 0, next 0)  up to date
-
-    overflows 0, splits 0, underflows 0, rejoins 0
-    messages 2, lost 0, repeated 0, restarts 3
-
     """
-  with_tool(() => {
-    expect run_command("", input: input) == CommandResult { stdout }
-  })
+  state = FinalState { buckets: one_bucket("0 records", "-"), messages: 2, restarts: 3 }
+  expect_output("", input, state.after(news))
 }
 
 test "the script goes on after a line whose report was never noted" with scenarios {
   input = "put a 1 x\ndelete a 1\nrestart coordinator\n"
-  stdout = """
+  news = """
     > put a 1 x
     252557  a put 1 "x": path 0, found nothing
     > delete a 1
@@ -968,22 +854,16 @@ test "the script goes on after a line whose report was never noted" with scenari
     > restart coordinator
     1592860  coordinator goes down
     1592890  coordinator is back
-
-    0 records in 1 bucket (level 0, next 0)
-
-    bucket    hash ends in  records
-    0 (next)      anything  -
-
-    client  believes           which is
-    a       (level 0, next 0)  up to date
-
-    overflows 0, splits 0, underflows 1, rejoins 0
-    messages 59210, lost 58636, repeated 0, restarts 1
-
     """
-  with_tool(() => {
-    expect run_command("--lose 99 --seed 38", input: input) == CommandResult { stdout }
-  })
+  state = FinalState {
+    buckets: one_bucket("0 records", "-"),
+    underflows: 1,
+    messages: 59210,
+    lost: 58636,
+    restarts: 1,
+  }
+
+  expect_output("--lose 99 --seed 38", input, state.after(news))
 }
 
 test "clients write, scan and retire together under every kind of fault" with scenarios {
