@@ -1,4 +1,5 @@
-// The ticket's words, with no thought for speed.
+// README.md's rule for patterns, with no thought for speed: `*` stands for any run of characters,
+// or none, and every other character for itself.
 fn plainly_matches(pattern: [Char], text: [Char]) -> Bool {
   first = pattern.first() else return text.is_empty()
   if first != '*' {

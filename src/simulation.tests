@@ -3,11 +3,16 @@ import sim
 import ./bucket { Action }
 import ./model { Model }
 
+// Runs one line of a script, and tells the news as it happens.
+fn Simulation.watch(edit self, line: Str, tell: fn(Int, News)) {
+  some(:commands(commands)) = script.parse_line(line) else panic("that line has no commands")
+  @run(commands, tell)
+}
+
 // Runs one line of a script, and returns the news.
 fn Simulation.play(edit self, line: Str) -> List<News> {
-  some(:commands(commands)) = script.parse_line(line) else panic("that line has no commands")
   var seen = List<News>()
-  @run(commands, (_, news) => seen.push(news))
+  @watch(line, (_, news) => seen.push(news))
   seen
 }
 
@@ -17,6 +22,25 @@ fn Simulation.found_by(edit self, line: Str) -> List<Text> {
     :answered(answer) = news else return none
     answer.reply.receipt.found else "nothing"
   })
+}
+
+// Lets every late repeat arrive, and returns the news. A repeat takes up to 500 ticks, and may lead
+// to more messages, so this waits until nothing has been sent for that long.
+fn Simulation.wait_for_repeats(edit self) -> List<News> {
+  var seen = List<News>(), quiet_since = @network.now
+  while @network.now - quiet_since <= 500 {
+    sent = @network.sent
+    seen += @play("restart server 9999")  // Nothing goes to this spare, so it only passes the time.
+    if @network.sent > sent { quiet_since = @network.now }
+  }
+
+  seen
+}
+
+fn Simulation.buckets(self) -> Int { @cluster.coordinator.layout.bucket_count() }
+
+fn Simulation.overflows(self) -> Int {
+  @cluster.servers.sum(server => server.gauge.tally.overflows)
 }
 
 type Chance = Int where 0 <= it <= 30
@@ -32,8 +56,7 @@ test "an idle client finds every record, through growth and shrinkage, whatever 
   expect simulation.found_by(`get eve a{1..20}`) == List.filled(20, "x")
 
   // Each overflow has had one split, however often it was reported.
-  overflows = simulation.cluster.servers.sum(server => server.gauge.tally.overflows)
-  expect simulation.cluster.coordinator.splits == overflows
+  expect simulation.cluster.coordinator.splits == simulation.overflows()
 
   _ = simulation.play(`delete ann b{1..20}; delete bob a{1..17}`)
   expect simulation.cluster.coordinator.rejoins > 0
@@ -93,8 +116,7 @@ fn messages_for(lines: [Text], faults: Faults, seed: Int) -> Int {
   }
 
   expect answers == simulation.cluster.clients.size - 1
-  overflows = simulation.cluster.servers.sum(server => server.gauge.tally.overflows)
-  expect simulation.cluster.coordinator.splits == overflows
+  expect simulation.cluster.coordinator.splits == simulation.overflows()
   simulation.network.sent
 }
 
@@ -132,15 +154,7 @@ test "each message and each repeat is either delivered or counted as lost" (
 ) {
   var simulation = Simulation(1, Faults { lose, repeat, crash }, seed)
   var seen = simulation.play(`restart server 0; put ann {1..5} x; put bob {6..10} y`)
-
-  // A repeat takes up to 500 ticks, so wait until nothing has been sent for that long.
-  var quiet_since = simulation.network.now
-  while simulation.network.now - quiet_since <= 500 {
-    sent = simulation.network.sent
-    seen += simulation.play("restart client idle")
-    if simulation.network.sent > sent { quiet_since = simulation.network.now }
-  }
-
+  seen += simulation.wait_for_repeats()
   delivered = seen.count(news => news is :delivered(_, _))
   expect simulation.lost == simulation.network.sent + simulation.network.repeated - delivered
 }
@@ -186,8 +200,7 @@ test "a node that's down can't go down again" {
 test "it doesn't give up while splits are still being made" {
   var simulation = Simulation(1, Faults { lose: 88 }, 1), last_answer = 0
   line = List.filled_by(60, number => "put client{number} {number} x").join("; ")
-  some(:commands(commands)) = script.parse_line(line) else panic("that line has no commands")
-  simulation.run(commands, (tick, news) => if news is :answered(_) { last_answer = tick })
+  simulation.watch(line, (tick, news) => if news is :answered(_) { last_answer = tick })
   expect simulation.network.now - last_answer > patience
 }
 
@@ -221,9 +234,8 @@ test "it gives up just when a command is unanswered or a change is unfinished" (
   (line, name, action) =
     each(("put ann 2 x", "2", Action.put("x")), ("delete ann 1", "1", Action.delete))
   _ = model.apply_and_settle(Key(name), action)
-  some(:commands(commands)) = script.parse_line(line) else panic("that line has no commands")
   var is_answered = false, has_given_up = false
-  simulation.run(commands, (_, news) => if news is :answered(_) { is_answered = true }) catch _ {
+  simulation.watch(line, (_, news) => if news is :answered(_) { is_answered = true }) catch _ {
     has_given_up = true
   }
 
@@ -239,7 +251,7 @@ test "deletes that outrun the rejoins don't fold the archive too far" {
   var simulation = Simulation(1, Faults {}, 1)
   _ = simulation.play(`put ann k{1..2000} x`)
   _ = simulation.play(`delete ann k{1..900}; delete bob k{901..1800}`)
-  expect 50 <= simulation.cluster.coordinator.layout.bucket_count() <= 400
+  expect 50 <= simulation.buckets() <= 400
 }
 
 // Keys that end in 0 leave every odd bucket empty, so thin rejoins alternate with crowded ones.
@@ -248,7 +260,7 @@ test "a few keys that come and go don't fold a full archive" {
   _ = simulation.play(`put ann {1..200}0 x`)
   round = [1, 3, 5, 7].map(key => "put client{key} {key} x; delete client{key} {key}").join("; ")
   _ = simulation.play(List.filled(200, round).join("; "))
-  expect simulation.cluster.coordinator.layout.bucket_count() >= 100
+  expect simulation.buckets() >= 100
 }
 
 test "a large value that was read isn't copied into each new bucket" {
@@ -265,7 +277,7 @@ fn bytes_to_grow_and_shrink(line: Str, value_size: Size, seed: Int) -> Int {
   _ = simulation.play(line)
 
   // A late copy of either request would rightly carry the value, so let them all arrive.
-  for _ in 0..40 { _ = simulation.play("restart coordinator") }
+  _ = simulation.wait_for_repeats()
   sim.bytes_allocated(() => { _ = simulation.play(`put ann {1..30} x; delete ann {1..30}`) })
 }
 
@@ -284,8 +296,6 @@ fn Simulation.scan(edit self, line: Str) -> Scanned {
   some(:scanned(listing)) = news.first_where(it => it is :scanned(_)) else panic("no scan ended")
   Scanned { listing, ticks: @network.now - began, messages: @network.sent - sent, news }
 }
-
-fn Simulation.buckets(self) -> Int { @cluster.coordinator.layout.bucket_count() }
 
 fn is_delivery_for_scan(news: News) -> Bool {
   news is :delivered(_, :to_server(_, :search(_)) | :to_client(_, :matches(_)))
@@ -410,8 +420,7 @@ test "a reply that comes after its client has retired is lost" {
   expect simulation.play("put ann 1 x; retire ann") is [.., :answered(_), :retired("ann")]
 
   // These are the reply's repeat, and both copies of the reply to the request's repeat.
-  var seen = List<News>()
-  for _ in 0..40 { seen += simulation.play("restart coordinator") }
+  seen = simulation.wait_for_repeats()
   expect seen.count(news => news is :lost(_, :to_client("ann", _))) == 3
   expect simulation.lost == 3 and simulation.cluster.clients.is_empty()
 }
@@ -419,10 +428,8 @@ test "a reply that comes after its client has retired is lost" {
 test "a message to a name that no client has is lost, and restarts nothing" (seed: Int) {
   var simulation = Simulation(1, Faults { repeat: 100, crash: 20 }, seed)
   _ = simulation.play(`put ann {1..4} x; scan ann; retire ann`)
-  for _ in 0..40 {
-    for news in simulation.play("restart coordinator") {
-      expect news is not :delivered(_, :to_client(_, _)) | :went_down(:client(_))
-    }
+  for news in simulation.wait_for_repeats() {
+    expect news is not :delivered(_, :to_client(_, _)) | :went_down(:client(_))
   }
 }
 
