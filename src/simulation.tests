@@ -1,3 +1,5 @@
+// After the helpers, the subjects are growing and shrinking, many clients at once, losses and
+// restarts, giving up, the cost of large values, scans, and retiring.
 import random
 import sim
 import ./bucket { Action }
@@ -24,6 +26,16 @@ fn Simulation.found_by(edit self, line: Str) -> List<Text> {
   })
 }
 
+// What a line with one scan found, and what that took.
+data Scanned { listing: Listing, ticks: Int, messages: Int, news: List<News> }
+
+fn Simulation.scan(edit self, line: Str) -> Scanned {
+  (began, sent) = (@network.now, @network.sent)
+  news = @play(line)
+  some(:scanned(listing)) = news.first_where(it => it is :scanned(_)) else panic("no scan ended")
+  Scanned { listing, ticks: @network.now - began, messages: @network.sent - sent, news }
+}
+
 // Lets every late repeat arrive, and returns the news. A repeat takes up to 500 ticks, and may lead
 // to more messages, so this waits until nothing has been sent for that long.
 fn Simulation.wait_for_repeats(edit self) -> List<News> {
@@ -44,6 +56,8 @@ fn Simulation.overflows(self) -> Int {
 }
 
 type Chance = Int where 0 <= it <= 30
+
+// ---- Growing and shrinking ----
 
 test "an idle client finds every record, through growth and shrinkage, whatever fails" (
   seed: Int,
@@ -86,6 +100,24 @@ test "no fault adds a split or a rejoin, or leaves one out" (
     expect simulation.cluster.coordinator.rejoins == model.rejoins
   }
 }
+
+test "deletes that outrun the rejoins don't fold the archive too far" {
+  var simulation = Simulation(1, Faults {}, 1)
+  _ = simulation.play(`put ann k{1..2000} x`)
+  _ = simulation.play(`delete ann k{1..900}; delete bob k{901..1800}`)
+  expect 50 <= simulation.buckets() <= 400
+}
+
+// Keys that end in 0 leave every odd bucket empty, so thin rejoins alternate with crowded ones.
+test "a few keys that come and go don't fold a full archive" {
+  var simulation = Simulation(1, Faults {}, 1)
+  _ = simulation.play(`put ann {1..200}0 x`)
+  round = [1, 3, 5, 7].map(key => "put client{key} {key} x; delete client{key} {key}").join("; ")
+  _ = simulation.play(List.filled(200, round).join("; "))
+  expect simulation.buckets() >= 100
+}
+
+// ---- Many clients at once ----
 
 test "clients that write one key at the same time each replace a different value" (seed: Int) {
   var simulation = Simulation(1, Faults { lose: 20, repeat: 50, crash: 5 }, seed)
@@ -133,6 +165,8 @@ test "a crowd finishes, and costs at most a few times what its clients do in tur
   lines = List.filled_by(size, number => errand_line(errands[number % 2], number))
   expect messages_for([lines.join("; ")], faults, seed) <= 5 * messages_for(lines, faults, seed)
 }
+
+// ---- Losses and restarts ----
 
 test "a request to a server that's down is lost, and is answered when it's sent again" {
   var simulation = Simulation(4, Faults {}, 1)
@@ -197,23 +231,16 @@ test "a node that's down can't go down again" {
     is [:went_down(:coordinator), :came_up(:coordinator)]
 }
 
-test "it doesn't give up while splits are still being made" {
-  var simulation = Simulation(1, Faults { lose: 88 }, 1), last_answer = 0
-  line = List.filled_by(60, number => "put client{number} {number} x").join("; ")
-  simulation.watch(line, (tick, news) => if news is :answered(_) { last_answer = tick })
-  expect simulation.network.now - last_answer > patience
-}
-
-test "a report that's noted counts as progress" {
-  var simulation = Simulation(4, Faults {}, 1)
-  seen = simulation.play("put ann 1 x; delete ann 1; restart coordinator")
-  expect seen.last() is some(:delivered(:coordinator, :to_server(0, :noted(_))))
-  expect simulation.last_progress == simulation.network.now
-}
+// ---- Giving up ----
 
 test "it gives up if nothing gets through" {
   var simulation = Simulation(4, each(Faults { lose: 100 }, Faults { crash: 100 }), 1)
   expect simulation.play("get ann a") fails Stalled {}
+}
+
+test "it gives up on a scan if nothing gets through" {
+  var simulation = Simulation(4, each(Faults { lose: 100 }, Faults { crash: 100 }), 1)
+  expect simulation.play("scan ann") fails Stalled {}
 }
 
 type Unlikely = Int where 98 <= it <= 99
@@ -247,21 +274,29 @@ test "it gives up just when a command is unanswered or a change is unfinished" (
   expect has_given_up != has_finished
 }
 
-test "deletes that outrun the rejoins don't fold the archive too far" {
-  var simulation = Simulation(1, Faults {}, 1)
-  _ = simulation.play(`put ann k{1..2000} x`)
-  _ = simulation.play(`delete ann k{1..900}; delete bob k{901..1800}`)
-  expect 50 <= simulation.buckets() <= 400
+test "it doesn't give up while splits are still being made" {
+  var simulation = Simulation(1, Faults { lose: 88 }, 1), last_answer = 0
+  line = List.filled_by(60, number => "put client{number} {number} x").join("; ")
+  simulation.watch(line, (tick, news) => if news is :answered(_) { last_answer = tick })
+  expect simulation.network.now - last_answer > patience
 }
 
-// Keys that end in 0 leave every odd bucket empty, so thin rejoins alternate with crowded ones.
-test "a few keys that come and go don't fold a full archive" {
+test "it doesn't give up while a scan is still getting answers" {
   var simulation = Simulation(1, Faults {}, 1)
-  _ = simulation.play(`put ann {1..200}0 x`)
-  round = [1, 3, 5, 7].map(key => "put client{key} {key} x; delete client{key} {key}").join("; ")
-  _ = simulation.play(List.filled(200, round).join("; "))
-  expect simulation.buckets() >= 100
+  _ = simulation.play(`put ann {1..120} x`)
+  simulation.network = Network(Faults { lose: 98 }, 1)
+  scanned = simulation.scan("scan eve")
+  expect scanned.ticks > patience and scanned.listing.records.size == 120
 }
+
+test "a report that's noted counts as progress" {
+  var simulation = Simulation(4, Faults {}, 1)
+  seen = simulation.play("put ann 1 x; delete ann 1; restart coordinator")
+  expect seen.last() is some(:delivered(:coordinator, :to_server(0, :noted(_))))
+  expect simulation.last_progress == simulation.network.now
+}
+
+// ---- The cost of large values ----
 
 test "a large value that was read isn't copied into each new bucket" {
   var simulation = Simulation(1, Faults {}, 1)
@@ -287,15 +322,7 @@ test "splits and rejoins cost nothing for a value that doesn't move" (seed: Int)
   expect extra == 0
 }
 
-// What a line with one scan found, and what that took.
-data Scanned { listing: Listing, ticks: Int, messages: Int, news: List<News> }
-
-fn Simulation.scan(edit self, line: Str) -> Scanned {
-  (began, sent) = (@network.now, @network.sent)
-  news = @play(line)
-  some(:scanned(listing)) = news.first_where(it => it is :scanned(_)) else panic("no scan ended")
-  Scanned { listing, ticks: @network.now - began, messages: @network.sent - sent, news }
-}
+// ---- Scans ----
 
 fn is_delivery_for_scan(news: News) -> Bool {
   news is :delivered(_, :to_server(_, :search(_)) | :to_client(_, :matches(_)))
@@ -402,18 +429,7 @@ test "a scan goes on from where it was when its client restarts" {
   expect heard == simulation.buckets() and scanned.listing.records.size == 200
 }
 
-test "it doesn't give up while a scan is still getting answers" {
-  var simulation = Simulation(1, Faults {}, 1)
-  _ = simulation.play(`put ann {1..120} x`)
-  simulation.network = Network(Faults { lose: 98 }, 1)
-  scanned = simulation.scan("scan eve")
-  expect scanned.ticks > patience and scanned.listing.records.size == 120
-}
-
-test "it gives up on a scan if nothing gets through" {
-  var simulation = Simulation(4, each(Faults { lose: 100 }, Faults { crash: 100 }), 1)
-  expect simulation.play("scan ann") fails Stalled {}
-}
+// ---- Retiring ----
 
 test "a reply that comes after its client has retired is lost" {
   var simulation = Simulation(4, Faults { repeat: 100 }, 1)
@@ -445,6 +461,17 @@ test "a restart starts no client to retire" {
   expect simulation.play("restart client ann; retire ann") is [:went_down(_), :came_up(_)]
 }
 
+fn outcome_for(name: Str, news: News) -> Text? {
+  match news {
+    :answered(answer) if answer.request.client == name =>
+      "put found {answer.reply.receipt.found else "0"}"
+    :scanned(listing) if listing.query.client == name =>
+      "scan found {listing.records.values().join(" ")}"
+    :retired(client) if client == name => "retired"
+    else => none
+  }
+}
+
 test "each client with a name finds just what the one before it left, whatever fails" (
   seed: Int,
   chance: Chance,
@@ -462,17 +489,6 @@ test "each client with a name finds just what the one before it left, whatever f
   seen = simulation.play(commands.join("; "))
   for name in ["ann", "bob"] {
     expect expected == seen.filter_map(news => outcome_for(name, news))
-  }
-}
-
-fn outcome_for(name: Str, news: News) -> Text? {
-  match news {
-    :answered(answer) if answer.request.client == name =>
-      "put found {answer.reply.receipt.found else "0"}"
-    :scanned(listing) if listing.query.client == name =>
-      "scan found {listing.records.values().join(" ")}"
-    :retired(client) if client == name => "retired"
-    else => none
   }
 }
 
