@@ -208,7 +208,7 @@ src/model.tests is a plain archive that does its own addressing, and its own cou
 and underflows. src/cluster.tests runs several clients at once against an adversary that loses,
 reorders and replays messages, restarts nodes and retires clients, and compares the buckets and the
 counts with that model after each delivery, and each scan with all that the model held while it ran.
-src/simulation.tests has the model predict each split and rejoin under faults. test/run.sh takes
+src/simulation.tests has the model predict each split and rejoin under faults. test/grow_and_shrink.sh takes
 100,000 records through every kind of fault, test/scan.sh scans as many, test/retire.sh retires as
 many clients, and test/splits.sh checks the splits for 20,000 against a model of its own.
 test/crowds.sh starts up to 100,000 clients together, and test/restarts.sh restarts as many servers.

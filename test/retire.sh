@@ -1,8 +1,7 @@
 #!/bin/sh
 # Retires 100,000 clients: first with one name between them under faults, and then with a name each.
 set -eu
-
-fail() { echo "$1"; exit 1; }
+. "$(dirname "$0")/helpers.sh"
 
 # Each loader overwrites a record that the one before it has just stored.
 awk 'BEGIN {

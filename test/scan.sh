@@ -1,9 +1,7 @@
 #!/bin/sh
 # Scans 100,000 records from a new client: with no faults, with many, and while the archive changes.
 set -eu
-
-fail() { echo "$1"; exit 1; }
-total() { sed -n 's/^messages \([0-9]*\),.*/\1/p' "$1"; }
+. "$(dirname "$0")/helpers.sh"
 
 echo 'put ann k{1..100000} v' > fill
 awk 'BEGIN { for (i = 1; i <= 100000; i++) print "  k" i "=\"v\"" }' > records
@@ -20,7 +18,8 @@ expect_records() {
 buckets=$(sed -n 's/^100,000 records in \([0-9,]*\) buckets.*/\1/p' filled | tr -d ,)
 
 expect_records 'scan eve'
-[ "$(total out)" = $(($(total filled) + 2 * buckets)) ] || fail "it took the wrong number of messages"
+[ "$(message_total out)" = $(($(message_total filled) + 2 * buckets)) ] ||
+  fail "it took the wrong number of messages"
 grep -q '^eve .* up to date$' out || fail "the client wasn't corrected"
 
 # The scan began no sooner than the last news before it.

@@ -1,9 +1,10 @@
 #!/bin/sh
 # Checks how many splits a large archive makes, without trusting the servers' count of overflows.
 set -eu
+. "$(dirname "$0")/helpers.sh"
 
 expect_splits() {
-  grep -q "^overflows $1, splits $1, " out || { echo "expected $1 splits:"; tail -2 out; exit 1; }
+  grep -q "^overflows $1, splits $1, " out || fail "expected $1 splits: $(tail -2 out)"
 }
 
 # With one put to a line, each split is done before the next put, so no fault may change the count.

@@ -2,6 +2,7 @@
 # Grows a large archive under every kind of fault, and then shrinks it. After each, a client that
 # has been idle reads every key.
 set -eu
+. "$(dirname "$0")/helpers.sh"
 
 cat > script <<'END'
 get idle k1
@@ -12,11 +13,6 @@ get idle k{1..100000}
 END
 "$PROGRAM" --lose 10 --repeat 10 --crash 1 script > out
 
-expect_lines() {
-  count=$(grep -cE -- "$2" out) || true
-  [ "$count" = "$1" ] || { echo "expected $1 lines like '$2', but got $count"; exit 1; }
-}
-
 expect_lines 100000 ' (ann|bob) put .* found nothing'
 expect_lines 99000 ' (ann delete .* found "a"|bob delete .* found "b")'
 expect_lines 51000 ' idle get .* found "a"'
@@ -25,12 +21,15 @@ expect_lines 99001 ' idle get .* found nothing'
 expect_lines 1 '^1,000 records in '
 expect_lines 1 '^messages [0-9]+, lost [1-9][0-9]*, repeated [1-9][0-9]*, restarts [1-9][0-9]*$'
 
+# count_news FILE VERB
+count_news() { count_lines "bucket [0-9]+ $2" "$1"; }
+
 # While it grew, each overflow had one split, however often it was reported.
 sed '/^> delete/q' out > growth
-count() { grep -cE "bucket [0-9]+ $2" "$1"; }
-[ "$(count growth splits)" = "$(count growth overflows)" ] ||
-  { echo "the splits don't match the overflows"; exit 1; }
+[ "$(count_news growth splits)" = "$(count_news growth overflows)" ] ||
+  fail "the splits don't match the overflows"
 
 # So it did while it shrank.
-[ "$(count out splits)" = "$(count out overflows)" ] || { echo "a split is extra or missing"; exit 1; }
-expect_lines 1 "^1,000 records in $((1 + $(count out splits) - $(count out rejoins))) buckets "
+splits=$(count_news out splits)
+[ "$splits" = "$(count_news out overflows)" ] || fail "a split is extra or missing"
+expect_lines 1 "^1,000 records in $((1 + splits - $(count_news out rejoins))) buckets "
