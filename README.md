@@ -1,22 +1,131 @@
 # linhash: growing without a directory
 
-Simulated record servers that grow and shrink one bucket at a time, by linear hashing. Two numbers
-describe the whole layout: a key belongs to the bucket that the low `level` bits of its hash name,
-or one more bit if that bucket is below `next`, and so has split in this round. Each client keeps its
-own copy of the two numbers, which may be far out of date. Servers forward a misdirected request,
-and the reply corrects the client. A coordinator, which clients never talk to, orders the splits.
+linhash simulates an archive of records that spreads over more servers as it fills, and over fewer
+as it empties.
 
-    stet build
-    tmp/main --capacity 2 examples/tour.txt
+Such an archive usually has a directory that says which server has each record. Every client has to
+consult it, so it slows them all when it's busy and stops them all when it's down. This archive has
+none. It uses *linear hashing*, in which two small numbers tell where every record is. Each client
+keeps its own copy of them, and nobody has to keep those copies up to date. If a client asks the
+wrong server, that server forwards the request, and the reply corrects the client.
+
+Use the program to see how that design behaves, and what it costs, when messages are lost or
+repeated and machines restart. You give it a script of requests, and it plays them on a simulated
+network. It uses no real network, and keeps nothing from one run to the next.
+
+## A first run
+
+In this script, Ann stores four records in an archive whose servers are meant for two each. Bob then
+reads one of them twice. Run it from the top of the project:
+
+```sh
+stet build
+tmp/main --capacity 2 <<'END'
+put ann {1..4} paid
+get bob 3
+get bob 3
+END
+```
+
+The program prints:
+
+```
+> put ann {1..4} paid
+     4  ann put 1 "paid": path 0, found nothing
+    12  ann put 2 "paid": path 0, found nothing
+    13  bucket 0 overflows
+    17  ann put 3 "paid": path 0, found nothing
+    18  bucket 0 splits, and new bucket 1 gets 1 3
+    21  ann put 4 "paid": path 0, found nothing
+> get bob 3
+    37  bob get 3: path 0 -> 1, found "paid", corrected from (level 0, next 0) to (level 1, next 0)
+> get bob 3
+    39  bob get 3: path 1, found "paid"
+
+4 records in 2 buckets (level 1, next 0)
+
+bucket    hash ends in  records
+0 (next)             0  2="paid" 4="paid"
+1                    1  1="paid" 3="paid"
+
+client  believes           which is
+ann     (level 0, next 0)  1 bucket too few
+bob     (level 1, next 0)  up to date
+
+overflows 1, splits 1, underflows 0, rejoins 0
+messages 19, lost 0, repeated 0, restarts 0
+```
+
+**What happened.** A line that begins with `>` echoes the script. Each line below it begins with the
+simulated time, in *ticks*. A request's `path` lists the servers that it went to, and `found` is the
+value that its key had just before.
+
+A server keeps its records in one *bucket*, which has the server's number. Ann's third record is
+more than bucket 0 is meant for, so the bucket *overflows*. It then *splits*, and records 1 and 3
+move to a new bucket. Bob doesn't know that, so he asks server 0, which forwards his request to
+server 1. The reply corrects his two numbers, and his second request goes straight there.
+
+**The final state.** The first table shows each bucket's records. A key belongs to the bucket that
+the last `level` bits of its hash name, or one more bit if that bucket is below `next`, and so has
+split in this round. A key that's a number is its own hash, so here bucket 0 has the even keys and
+bucket 1 the odd ones. `(next)` marks the bucket that will split next.
+
+The second table shows what each client believes. Ann never asked the wrong server, so she still
+believes in one bucket. The last two lines count the changes, the messages and the faults.
+
+For a longer run with restarts and shrinking, try `tmp/main --capacity 2 examples/tour.txt`, which
+prints [examples/tour.out](examples/tour.out).
+
+## How the archive grows and shrinks
+
+There are three kinds of *node*: clients, servers and one *coordinator*, which clients never talk
+to. A server reports each overflow to the coordinator, which orders one split for it. Buckets split
+in a fixed rotation, so the one that splits needn't be the one that overflowed.
+
+A bucket that's left nearly empty *underflows*. The newest bucket then *rejoins* the one that it
+split from, and its server becomes a *spare*, which is a server with no bucket. A spare forwards
+every request to bucket 0, since an outdated client may still believe in it.
+
+Any message may be lost, so a node that gets no answer tries again, and a request may arrive more
+than once. So each bucket keeps a *receipt* for the latest request that it has served under each
+client's name, and uses it to recognize a copy.
+
+## How far to trust it
+
+Whatever is lost, repeated, reordered or restarted, it's proved that:
+
+- No record is lost or served by two buckets, and no request takes effect twice.
+- While no split or rejoin is under way, a request from even the most outdated client is at most
+  three forwards from its record.
+- Only the next bucket in the rotation splits, and a repeated report never causes an extra split.
+- A split moves exactly the records whose address changes.
+
+It's only tested that the work ever finishes, and that a client's answers are right from end to end.
+So are reading the script and printing the results. [What's proved](#whats-proved) and
+[What's only tested](#whats-only-tested) have the details.
+
+## Options
+
+`tmp/main [options] [SCRIPT]` plays the file SCRIPT, or else standard input. The same script and
+options always give the same run.
+
+| Option | What it does | Default |
+|-|-|-|
+| `--capacity N` | Sets how many records a bucket is meant for. A bucket never refuses a record. | 4 |
+| `--lose PERCENT` | Sets the chance that a message is lost. | 0 |
+| `--repeat PERCENT` | Sets the chance that a message comes again later. | 0 |
+| `--crash PERCENT` | Sets the chance that a message restarts the node that it comes to. | 0 |
+| `--seed N` | Decides every delay and fault. | 1 |
+| `--quiet` | Prints only the state, the totals and scans' answers. | |
+| `--trace` | Prints every message too. It can't be used with `--quiet`. | |
+| `--help` | Lists the commands and the options. | |
+
+This plays the tour under every kind of fault, and shows each message:
+
     tmp/main --capacity 2 --lose 20 --repeat 20 --crash 5 --seed 7 --trace examples/tour.txt
-    echo 'put ann page{1..30} draft' | tmp/main --quiet
 
-The first run prints [examples/tour.out](examples/tour.out). Here Bob has missed six splits:
-
-       121  bob get 7: path 0 -> 3, found "old", corrected from (level 0, next 0) to (level 2, next 1)
-
-Each such line has the simulated time, the servers that the request went to, and the value that
-the key had just before. A run ends by showing each bucket's records and what each client believes.
+The program exits with 1 if so much fails that it gives up on the work that's left, with 2 for a
+mistake in the script or the options, and with 3 if its output can't be written.
 
 ## Scripts
 
@@ -29,6 +138,8 @@ the key had just before. A run ends by showing each bucket's records and what ea
 | `restart server NUMBER`, `restart client NAME`, `restart coordinator` | Takes a node down for a while. |
 | `show` | Prints the buckets and the clients' beliefs. |
 | `# …` | A comment, on a line of its own. |
+
+Commands that are joined by `;` start together, and a line runs until every node has its answers.
 
 A line ends at a line feed, a carriage return, or a carriage return and then a line feed, which is
 one ending. Mistakes number their lines that way.
@@ -45,10 +156,12 @@ A comment has to be alone on its line, so a `#` that's a whole word of any comma
 comes before any other in that line's commands. No value has `#` as a word. A `#` in a longer word,
 as in `#1` or `C#`, is data, so `#note` after a command isn't a comment.
 
-Commands that are joined by `;` start together, and a line runs until every node has its answers.
-`--help` lists the options, and the same script and options always give the same run. It exits with
-2 for a mistake in either, with 1 if so much fails that the work that's left doesn't get done, and
-with 3 if its output can't be written.
+Take care with text that's pasted into a script:
+
+- A no-break space (U+00A0) is part of a word, and a key isn't quoted for having one. So one key may
+  be shown as if it were two words.
+- Clients' names aren't quoted, so two can look the same in the output. `a`, and `a` followed by
+  U+200E, are both `a` in the table of beliefs.
 
 ## Scans
 
@@ -208,15 +321,27 @@ src/model.tests is a plain archive that does its own addressing, and its own cou
 and underflows. src/cluster.tests runs several clients at once against an adversary that loses,
 reorders and replays messages, restarts nodes and retires clients, and compares the buckets and the
 counts with that model after each delivery, and each scan with all that the model held while it ran.
-src/simulation.tests has the model predict each split and rejoin under faults. test/grow_and_shrink.sh takes
-100,000 records through every kind of fault, test/scan.sh scans as many, test/retire.sh retires as
-many clients, and test/splits.sh checks the splits for 20,000 against a model of its own.
-test/crowds.sh starts up to 100,000 clients together, and test/restarts.sh restarts as many servers.
+src/simulation.tests has the model predict each split and rejoin under faults. src/main.tests and the
+files in src/end_to_end/ run the whole command, and check what it prints.
+
+The scripts in test/ try the built program at scale. grow_and_shrink.sh takes 100,000 records
+through every kind of fault, scan.sh scans as many, retire.sh retires as many clients, and splits.sh
+checks the splits for 20,000 against a model of its own. crowds.sh starts up to 100,000 clients
+together, and restarts.sh restarts as many servers.
 
 ## The code
 
-The nodes' rules are in src/server.stet, src/client.stet and src/coordinator.stet, and
-src/message.stet has the protocol. They rest on the arithmetic in src/layout.stet and
-src/routing.stet, and know nothing of the simulation. A client's open scan is in src/scan.stet, the
-hashes that it lacks in src/gaps.stet, and its patterns in src/filter.stet. src/server_rules.stet
-and src/cluster_rules.stet state what's proved of a server and of the cluster.
+`stet prove --thorough` checks the proofs, and `stet test --thorough --scripts` runs the tests.
+
+| Files in src/ | What they have |
+|-|-|
+| layout, routing, key | The arithmetic of linear hashing. |
+| message | All that nodes say to each other. |
+| server, bucket, gauge | A server's rules, its records, and its counts of overflows and underflows. |
+| client, scan, gaps, filter | A client's rules, its open scan, the hashes that it lacks, and its patterns. |
+| coordinator | The rules for when to split and rejoin. |
+| cluster, reaction | All the nodes together, and what one did with a message, including what counts as progress. |
+| cluster_waiting | When a node waits, what it sends again, and what sets its timer. |
+| server_rules, coordinator_rules, cluster_rules, cluster_proofs | The terms that the claims use, and the cluster's lemmas. |
+| simulation, network, timers | The clock, the faults and the timers. The nodes know nothing of these. |
+| main, script, display | The command, its input and its output. |

@@ -61,8 +61,17 @@ pub fn two_buckets(count: Str, even: Str, odd: Str) -> Text {
     """
 }
 
+const readme: [u8] = embed "../README.md"
 const tour: [u8] = embed "../examples/tour.txt"
 const tour_output: [u8] = embed "../examples/tour.out"
+
+test "README.md's first run prints just what it shows" with scenarios {
+  input = "put ann \{1..4} paid\nget bob 3\nget bob 3\n"
+  expect readme.contains("tmp/main --capacity 2 <<'END'\n{input}END\n")
+  with_tool(() => {
+    expect readme.contains("```\n{run_command("--capacity 2", input: input).stdout}```\n")
+  })
+}
 
 test "the tour shows its paths, corrections, buckets and beliefs" with scenarios {
   with_tool(() => {
