@@ -1,15 +1,14 @@
 # Notes
 
-## Open questions about the spec
-None.
-
 ## Rules that must always hold
+These hold whatever is lost, repeated or restarted, and however many clients or restarts come
+together.
+
 1. Every stored record can be reached by every client, however outdated its two numbers are.
 2. Only the next bucket in the rotation splits, and only the newest bucket rejoins.
-3. Repeated overflow reports never cause an extra split. A repeat is either a copy of a message or a
-   bucket restating one overflow.
+3. Each overflow earns exactly one split, even if its report is copied or its bucket restates it.
 4. A split moves exactly the records whose address changes.
-5. No record is lost or kept in two buckets, whatever is lost, repeated or restarted.
+5. No record is lost or kept in two buckets.
 6. A request takes effect once. A late copy never undoes a newer write or revives a deleted record.
 7. A client learns the layout only from corrections to its own misdirected requests. A scan from an
    outdated client is one of those.
@@ -18,8 +17,7 @@ None.
 10. The totals are the same with `--quiet`, with `--trace` and with neither, and `lost` is the number
     of messages that `--trace` marks as lost.
 11. A scan lists every record that's stored and matches from its start to its end, and lists no key
-    twice, however outdated its client is, and whatever splits, rejoins, is lost, repeated or
-    restarted meanwhile.
+    twice, however outdated its client is, and whatever splits or rejoins meanwhile.
 12. Each listed record matches, and had that value at some moment during that scan. A late answer to
     an earlier scan never shows in a later one.
 13. A scan changes no record, and causes no split or rejoin. Nothing but its own client waits for it.
@@ -27,30 +25,31 @@ None.
 15. A client that takes a retired client's name is a new client. None of its requests is taken for a
     repeat of the old one's, and no answer to the old one answers or corrects it. Rules 6 and 12 hold
     across the two.
-16. However many clients or restarts come together, rules 1 and 6 hold, and each overflow earns
-    exactly one split.
 
 ## Other rules
-- A bucket never refuses a record. `--capacity` only decides when it overflows.
-- A bucket's room starts at the capacity, and each time that it's outgrown, grows by as much again. A
-  split or a rejoin resets it to as few buckets' worth as will hold the records, and at least one.
+
+### Splits and rejoins
+- A bucket's room starts at the capacity. Each time that it's outgrown, the bucket overflows, and the
+  room grows by the capacity. A split or a rejoin resets it to as few buckets' worth as will hold the
+  records, and at least one.
 - A bucket underflows when a delete or a rejoin leaves it a quarter full or less. It doesn't again
   until it has been more than half full, or has split or rejoined.
+- Each underflow earns one rejoin, unless the changes that are owed would leave only one bucket.
+  Splits go first.
 - A rejoin is an overflow if it leaves a bucket with more than twice the capacity, and more than four
   records. The next change then splits that bucket again.
-- Each overflow earns one split, and each underflow one rejoin, of whichever bucket is due. Splits go
-  first. An underflow is dropped if the changes that are owed would leave only one bucket.
 - If a bucket overflows while it's taking a rejoin, all but one of the rejoins still owed are dropped.
-- The number of buckets follows single buckets' overflows and underflows, and not the overall load.
-- A server with no bucket is a spare. It forwards every request to bucket 0, and the correction then
-  shrinks the client's layout. A client that believes in too many buckets isn't told until then.
-- A correction has only what the servers on the path knew, so the client may still be behind.
+
+### Requests
+- A correction has only what the servers on the path knew, so the client may still be behind. One that
+  believes in too many buckets isn't told until a spare forwards its request.
+- While its records are on their way to another server, a server holds requests that it can't serve.
 - A request that meets an open change may take more than three forwards, or pass a server twice. Its
   correction may name a bucket that's still on its way, or just what the client believed already.
-- While its records are on their way to another server, a server holds requests that it can't serve.
+
+### Scans
 - A scan asks the buckets that its client believes in, and each that an answer shows to be missing.
-  It begins with up to 64, and each part that's newly answered lets it ask two more. After a wait
-  with nothing to ask, or a restart, it begins that way again with the parts that it lacks.
+  It begins with up to 64, and each part that's newly answered lets it ask two more.
 - A spare ignores a scan that only believed in it, since the bucket that it rejoined is asked too. It
   forwards one that has had word of its bucket. A server never holds a scan: where it would hold a
   request, it ignores the scan, which asks again.
@@ -58,34 +57,39 @@ None.
   answers implied, which may be out of date either way.
 - A line goes on until its scans' messages have arrived, even those to spares, but not for repeats.
   One of those may still restart a client just after its scan, so that it forgets the correction.
-- Buckets aren't told that a client has retired. They keep the latest receipt for each name for good,
-  since a message may come however late, and may still answer a late copy of a request or a search.
-- A message that comes to a name that no client has is lost, and restarts nothing. If a new client
-  has the name, a late answer to the old one reaches it and is ignored, though like any message it
-  may restart it. `--trace` shows that message with the number that the old client gave it.
+
+### Clients' names
 - A client starts, and joins the table, when its first request or scan begins.
+- Buckets aren't told that a client has retired, and may still answer a late copy of its request or
+  search. If no client has the name, the lost answer restarts nothing. If a new one does, the answer
+  reaches it, and `--trace` shows it with the number that the old client gave it.
+
+### Restarts and retries
+- A node saves each step whole, before it sends that step's messages. Disks are never lost or torn.
+- A restart takes a node down for 30 ticks, and it always comes back. That loses a client's two
+  numbers, a server's held requests, and any message that arrives meanwhile.
 - `restart client NAME` doesn't wait its turn, so it takes down whoever has the name at that moment.
   If nobody does, it starts no client, but one that's to start under that name waits until it's back.
-- A node saves each step whole, before it sends that step's messages. Disks are never lost or torn,
-  and a node always comes back.
-- A restart loses a client's two numbers, a server's held requests, and any message that arrives
-  meanwhile. A client goes on with its open request, a scan keeps the answers that it has had, and a
-  server only repeats a report that hasn't been noted.
-- A message takes 1 to 5 ticks, and a repeat up to 500. A node is down for 30, and tries again as
-  soon as it's back, or after waiting 50.
+- A message takes 1 to 5 ticks, and a repeat up to 500. A node that has no answer tries again after
+  50, or as soon as it's back from a restart. A client repeats its open request, and a server only a
+  report that hasn't been noted. A scan's wait runs from when it last asked. It keeps the answers that
+  it has had, and begins again with up to 64 of the parts that it lacks.
 - Under `--crash`, a client or a server waits longer by a random time: up to 30 ticks, times the
   chance of a crash, for each node that's up and waiting. The coordinator doesn't. The simulation
   keeps that count along with the timers, and no message carries it.
+
+### Giving up
 - The run gives up after 1,000,000 ticks with no request answered, no part of a scan newly answered,
   no report newly noted and no split or rejoin begun. It then shows no state. Very slow progress, as
   with `--lose 95`, can end that way too.
 - It doesn't give up if every command is answered, every report has been heard and no change is
   open. The line ends then, and a server that's still repeating its report goes on during the next.
+
+### Hashes and output
+- Hashes have 32 bits. A key that's a number below 2^64 keeps its low 32, and any other gets XXH32.
 - In the totals, `lost` counts messages that the network dropped, or that came to a node that was
   down or a name that no client had. A repeat that's lost counts too, though `messages` leaves
   repeats out. `repeated` includes repeats that were still on their way at the end.
-- Hashes have 32 bits. A key that's a number below 2^64 keeps its low 32, and any other gets XXH32.
-- The output quotes values as JSON does, and escapes every other character that's unsafe to show in
-  the same way, as in `\u007f`. It quotes a key that has such a character or a `"`, or is `nothing`
-  or `(lost)`. The `>` echo and clients' names aren't quoted, so there such a character is replaced
-  or left out.
+- The output quotes values as JSON does. It quotes a key that has a `"` or a character that's unsafe
+  to show, or is `nothing` or `(lost)`. In the `>` echo and in clients' names, such a character is
+  replaced or left out.
