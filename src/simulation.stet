@@ -7,7 +7,7 @@ import ./key { Key }
 import ./layout { Address }
 import ./message { Change, Message, Node }
 import ./network { Faults, Network }
-import ./reaction { Reaction }
+import ./reaction { Progress }
 import ./script { Batch, Command, Job }
 import ./timers { Timers }
 
@@ -139,24 +139,24 @@ fn Simulation.arrive(edit self, from: Node, message: Message) {
 
   @news.push(:delivered(from, message))
   reaction = @cluster.deliver(message)
-  if reaction.progress is not none { @last_progress = @network.now }
-  @add_news_of(node, reaction)
+  if take reaction.progress is some(progress) { @note_progress(progress) }
+  if node is :server(address) {
+    if reaction.has_overflowed { @news.push(:overflowed(address)) }
+    if reaction.has_underflowed { @news.push(:underflowed(address)) }
+  }
 
   if crash == :before_sending { @take_down(node) } else { @end_step(node, reaction.sent) }
   if node is :client(name) { @work_through_backlog(name) }
 }
 
-fn Simulation.add_news_of(edit self, node: Node, reaction: Reaction) {
-  match reaction.progress {
-    some(:answered(answer)) => @news.push(:answered(answer))
-    some(:scanned(listing)) => @news.push(:scanned(listing))
-    some(:handed_over(change, keys)) => @news.push(:handed_over(change, keys))
-    some(:partly_scanned | :report_noted) | none => {}
+fn Simulation.note_progress(edit self, take progress: Progress) {
+  @last_progress = @network.now
+  match take progress {
+    :answered(answer) => @news.push(:answered(answer))
+    :scanned(listing) => @news.push(:scanned(listing))
+    :handed_over(change, keys) => @news.push(:handed_over(change, keys))
+    :partly_scanned | :report_noted => {}
   }
-
-  :server(address) = node else return
-  if reaction.has_overflowed { @news.push(:overflowed(address)) }
-  if reaction.has_underflowed { @news.push(:underflowed(address)) }
 }
 
 // The timer and the messages both draw from the seed, so swapping them would change its run.
